@@ -1,0 +1,64 @@
+// Ranges of addresses, and a map from ranges that don't overlap to what's in them.
+
+// It holds its last address and not its end, since a span may reach the top of the address space.
+pub data Span { first: u64, last: u64 } where first <= last
+
+// Returns none if the span would be empty, or would run past the top of the address space.
+pub fn Span.sized(first: u64, size: u64) -> Span? {
+  claim (result is not none) == (size > 0 and first + size <= 1 << 64)
+  claim if result is some(span) { span.first == first and span.last == first + size - 1 }
+
+  if size == 0 { return none }
+  Span { first, last: try first.checked_add(size - 1) }
+}
+
+pub fn Span.has(self, address: u64) -> Bool { @first <= address <= @last }
+
+pub fn Span.overlaps(self, other: Span) -> Bool { @first <= other.last and other.first <= @last }
+
+pub data Entry<T> { span: Span, value: T }
+
+pub type SpanMap<T> { pub readonly entries: List<Entry<T>> }
+  // The entries are in order, and no address is in two of them.
+  claim every j in 0..@entries.size {
+    every i in 0..j { @entries[i].span.last < @entries[j].span.first }
+  }
+
+pub fn SpanMap.new<T>() -> SpanMap<T> {
+  claim result.entries.is_empty()
+
+  SpanMap { entries: [] }
+}
+
+// Returns the position of the first entry that doesn't end before the address.
+fn SpanMap.position(self, address: u64) -> Int {
+  claim 0 <= result <= @entries.size
+  claim every i in 0..@entries.size { (i < result) == (@entries[i].span.last < address) }
+
+  @entries.partition_point(entry => entry.span.last < address)
+}
+
+pub fn SpanMap.find(self, address: u64) -> read Entry<T>? {
+  claim (result is not none) == any entry in @entries { entry.span.has(address) }
+  claim if result is some(found) { found.span.first <= address <= found.span.last }
+  claim if result is some(found) {
+    every entry in @entries { entry.span.has(address) == identical(entry, found) }
+  }
+
+  entry = try @entries.get(@position(address))
+  if entry.span.has(address) { entry } else { none }
+}
+
+// Returns false, and adds nothing, if the span overlaps one that's already there.
+pub fn SpanMap.add(edit self, span: Span, take value: T) -> Bool {
+  at = @position(span.first)
+  if @entries.get(at) is some(next) and next.span.overlaps(span) { return false }
+  @entries.insert(at, Entry { span, value })
+  true
+}
+
+// Removes the entry that has this address, if there is one.
+pub fn SpanMap.remove(edit self, address: u64) {
+  at = @position(address)
+  if @entries.get(at) is some(entry) and entry.span.has(address) { _ = @entries.remove(at) }
+}
