@@ -1,12 +1,16 @@
 // Reads a symbol table in Breakpad's text format.
 import ./spans { Entry, Span, SpanMap }
-import ./symbols { Build, Function, Table }
+import ./symbols { Build, Callee, Function, Table }
 
 pub table Problem | message: Str {
   no_module       | "expected MODULE OS ARCH BUILD NAME"
   second_module   | "a table can have only one MODULE"
   bad_code_id     | "expected INFO CODE_ID BUILD"
   bad_function    | "expected FUNC START SIZE PARAMETERS NAME"
+  bad_origin      | "expected INLINE_ORIGIN ID NAME, with a new ID"
+  bad_inline      | "expected INLINE DEPTH LINE FILE ORIGIN, and then pairs of START SIZE"
+  unknown_origin  | "no earlier INLINE_ORIGIN has this id"
+  no_caller       | "this INLINE has no FUNC, or no INLINE at the depth above, before it"
   unknown_record  | "this isn't a Breakpad record"
   not_utf8        | "the line isn't UTF-8"
 }
@@ -29,12 +33,25 @@ fn Fields.word(edit self) -> Str {
 
 fn Fields.hex(edit self) -> u64? { @word().bytes.parse_digits_u64(16) }
 
+fn Fields.decimal(edit self) -> Int? { @word().parse_digits(10) }
+
 fn Fields.name(self) -> Str? {
   if @rest.is_empty() { none } else { @rest }
 }
 
+type DraftFunction {
+  span: Span?,  // This is none if the function has no code.
+  name: Text,
+  inline_levels: List<List<Entry<Callee>>> = [],
+}
+
 // A table whose lines are still being read.
-type Draft { module: Text, builds: List<Build>, functions: List<Entry<Function>> = [] }
+type Draft {
+  module: Text,
+  builds: List<Build>,
+  origins: Map<Int, Callee> = Map(),
+  functions: List<DraftFunction> = [],
+}
 
 fn Draft.from_header(line: Str) -> Draft? {
   var fields = Fields { rest: try line.strip_prefix("MODULE ") }
@@ -48,12 +65,14 @@ fn Draft.add_record(edit self, line: Str) {
   var fields = Fields { rest: line }
   match fields.word() {
     "FUNC" => @add_function(edit fields)
+    "INLINE_ORIGIN" => @add_origin(edit fields)
+    "INLINE" => @add_inline(edit fields)
     "INFO" => if fields.word() == "CODE_ID" {
       @builds.push_unique(Build.parse(fields.word()) else fail Problem.bad_code_id)
     }
     "MODULE" => fail Problem.second_module
     // A PUBLIC symbol has no size, so nothing says that an address after it isn't in a gap.
-    "PUBLIC" | "FILE" | "STACK" | "INLINE" | "INLINE_ORIGIN" => {}
+    "PUBLIC" | "FILE" | "STACK" => {}
     // A record that starts with an address gives a source line.
     word => if word.bytes.parse_digits_u64(16) is none { fail Problem.unknown_record }
   }
@@ -65,10 +84,40 @@ fn Draft.add_function(edit self, edit fields: Fields) {
   size = fields.hex() else fail Problem.bad_function
   _parameter_size = fields.hex() else fail Problem.bad_function
   name = fields.name() else fail Problem.bad_function
-  if size == 0 { return }
+  span = Span.sized(start, size)
+  if size > 0 and span is none { fail Problem.bad_function }
+  @functions.push(DraftFunction { span, name })
+}
 
-  span = Span.sized(start, size) else fail Problem.bad_function
-  @functions.push(Entry { span, value: Function { name } })
+fn Draft.add_origin(edit self, edit fields: Fields) {
+  id = fields.decimal() else fail Problem.bad_origin
+  name = fields.name() else fail Problem.bad_origin
+  if @origins.has(id) { fail Problem.bad_origin }
+  @origins[id] = Frozen.of(Text(name))
+}
+
+// Some tools list a function's inlined calls as a tree and others by depth, so only the depth and
+// the addresses say which call is inside which.
+fn Draft.add_inline(edit self, edit fields: Fields) {
+  depth = fields.decimal() else fail Problem.bad_inline
+  _call_line = fields.word()
+  _call_file = fields.word()
+  origin = fields.decimal() else fail Problem.bad_inline
+  callee = @origins.get(origin) else fail Problem.unknown_origin
+
+  edit function = @functions.last() else fail Problem.no_caller
+  if depth == function.inline_levels.size { function.inline_levels.push([]) }
+  edit level = function.inline_levels.get(depth) else fail Problem.no_caller
+  loop {
+    start = fields.hex() else fail Problem.bad_inline
+    size = fields.hex() else fail Problem.bad_inline
+    if size > 0 {
+      span = Span.sized(start, size) else fail Problem.bad_inline
+      level.push(Entry { span, value: callee })
+    }
+
+    if fields.rest.is_empty() { return }
+  }
 }
 
 // Of two entries that overlap, keeps the one that starts first, or else the one that's listed
@@ -84,8 +133,18 @@ fn without_overlaps<T>(take entries: List<Entry<T>>, edit overlap_count: Int) ->
 }
 
 fn Draft.finish(take self) -> Parsed {
-  var overlap_count = 0
-  functions = without_overlaps(take @functions, edit overlap_count)
+  var entries = List<Entry<Function>>(), overlap_count = 0
+  for function in take @functions {
+    span = function.span else continue
+    var inline_levels = List<SpanMap<Callee>>()
+    for level in take function.inline_levels {
+      inline_levels.push(without_overlaps(level, edit overlap_count))
+    }
+
+    entries.push(Entry { span, value: Function { name: function.name, inline_levels } })
+  }
+
+  functions = without_overlaps(entries, edit overlap_count)
   Parsed { symbols: Table { module: @module, builds: @builds, functions }, overlap_count }
 }
 

@@ -39,14 +39,45 @@ test "a function that overlaps an earlier one is left out and counted" {
   expect parse(header + records).overlap_count == 2
 }
 
+const origins = "INLINE_ORIGIN 0 outer\nINLINE_ORIGIN 1 inner(int, int)\nINLINE_ORIGIN 7 other\n"
+
+fn inlined_at(records: Str, offset: u64) -> List<Text> {
+  symbols = parse(header + origins + records).symbols
+  function = symbols.functions.find(offset) else panic("the offset is in a function")
+  function.value.inlined_at(offset).map(callee => callee.value)
+}
+
+test "inlined calls nest by depth, whether they're listed as a tree or by depth" {
+  outer = "INLINE 0 5 0 0 10 8 30 4\n"
+  inner = "INLINE 1 6 0 1 12 2\n"
+  other = "INLINE 0 7 0 7 20 4\n"
+  records = "FUNC 0 40 0 f\n" + each(outer + inner + other, outer + other + inner)
+  expect inlined_at(records, each(0xf, 0x18, 0x34)).is_empty()
+  expect inlined_at(records, each(0x10, 0x14, 0x33)) == ["outer"]
+  expect inlined_at(records, each(0x12, 0x13)) == ["outer", "inner(int, int)"]
+  expect inlined_at(records, 0x20) == ["other"]
+}
+
+test "a function that's left out takes its inlined calls with it" {
+  records = "FUNC 0 40 0 f\nFUNC 10 {each("0", "8")} 0 dropped\nINLINE 0 5 0 0 10 8"
+  expect inlined_at(records, 0x10).is_empty()
+}
+
+test "an inlined call needs a function" {
+  expect parse(header + origins + "INLINE 0 5 0 0 10 8") fails BadTable {
+    line_number: 5,
+    problem: :no_caller,
+  }
+}
+
 test "a table has to start with its module" {
   contents = each("", "FUNC 10 8 0 f", "MODULE Linux x86_64 AB12", "MODULE Linux x86_64 v1 net")
   expect parse(contents) fails BadTable { line_number: 1, problem: :no_module }
 }
 
 fn problem_in(record: [u8]) -> Problem? {
-  _ = parse(concat([header, "FUNC 0 8 0 f\n", record])) catch e {
-    expect e.line_number == 3
+  _ = parse(concat([header, origins, "FUNC 0 8 0 f\n", record])) catch e {
+    expect e.line_number == 6
     return e.problem
   }
 
@@ -59,5 +90,11 @@ expect problem_in("FUNC 10 8 0") == :bad_function
 expect problem_in("FUNC 10 8 name") == :bad_function
 expect problem_in("FUNC 0x10 8 0 name") == :bad_function
 expect problem_in("FUNC ffffffffffffff00 101 0 past_the_top") == :bad_function
+expect problem_in("INLINE_ORIGIN 2") == :bad_origin
+expect problem_in("INLINE_ORIGIN 0 again") == :bad_origin
+expect problem_in("INLINE 0 5 0 0") == :bad_inline
+expect problem_in("INLINE 0 5 0 0 0 2 4") == :bad_inline
+expect problem_in("INLINE 0 5 0 2 0 2") == :unknown_origin
+expect problem_in("INLINE 9999999999 5 0 0 0 2") == :no_caller
 expect problem_in("FUN 10 8 0 name") == :unknown_record
 expect problem_in([0xff]) == :not_utf8

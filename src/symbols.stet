@@ -9,7 +9,25 @@ pub fn Build.parse(word: Str) -> Build? {
   Build { id: word.lower_ascii() }
 }
 
-pub data Function { name: Text }
+// The name of an inlined function, which all of its calls share.
+pub type Callee = Frozen<Text>
+
+pub data Function {
+  name: Text,
+  // First the calls that were inlined into this function, then those inlined into them, and so on.
+  inline_levels: List<SpanMap<Callee>>,
+}
+
+// Returns the inlined functions that the offset is in, with each caller before its callee.
+pub fn Function.inlined_at(self, offset: u64) -> List<Callee> {
+  var callees = List<Callee>()
+  for level in @inline_levels {
+    call = level.find(offset) else break
+    callees.push(call.value)
+  }
+
+  callees
+}
 
 pub data Table {
   module: Text,
