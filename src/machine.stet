@@ -1,6 +1,7 @@
 // Follows which context each processor is running, and which modules each context has loaded.
 import ./spans { SpanMap }
-import ./stamps { Counter, Module, Stamp }
+import ./stamps { Counter, Stamp }
+import ./symbols { Module }
 
 // Why a line's addresses can't be named.
 pub type Doubt =

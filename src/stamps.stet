@@ -3,11 +3,9 @@
 // An announcement goes inside the brackets, so one that was cut short is never taken for a whole
 // one. A line whose stamp is damaged has no stamp, and the counters then show it as lost.
 import ./spans { Span }
-import ./symbols { Build }
+import ./symbols { Build, Module }
 
 pub type Counter = Int where it >= 0
-
-pub data Module { name: Text, build: Build }
 
 // All but a switch are about the context that the processor is running.
 pub type Announcement =

@@ -9,6 +9,8 @@ pub fn Build.parse(word: Str) -> Build? {
   Build { id: word.lower_ascii() }
 }
 
+pub data Module { name: Text, build: Build }
+
 // The name of an inlined function, which all of its calls share.
 pub type Callee = Frozen<Text>
 
