@@ -1,0 +1,34 @@
+// Finds the addresses in the text of a console line.
+
+pub data Address { value: u64, start: Int, end: Int }
+
+const word_bytes = ascii_set_where(byte => byte is '0'..='9' | 'a'..='z' | 'A'..='Z' | '_')
+const color_parameters = ascii_set("0123456789;")
+
+// Without 0x, only a full 16 digits count, since a shorter word may be decimal, or English.
+fn parse(word: [u8]) -> u64? {
+  if word is ['0', 'x' | 'X', ..] { return word[2..].parse_digits_u64(16) }
+  if word.size == 16 { word.parse_digits_u64(16) } else { none }
+}
+
+// Returns the first word at or after `from` that's an address.
+pub fn find(text: [u8], from: Int) -> Address? {
+  require 0 <= from <= text.size
+
+  var at = from
+  while at < text.size {
+    if word_bytes.has(text[at]) {
+      start = at
+      at = text.skip(start, word_bytes)
+      if parse(text[start..at]) is some(value) { return Address { value, start, end: at } }
+    } else if text[at..].starts_with("\u{1b}[") {
+      // A color code ends with a letter, which isn't part of the word after it.
+      at = text.skip(at + 2, color_parameters)
+      if text.get(at) is some(last) and last.is_letter() { at += 1 }
+    } else {
+      at += 1
+    }
+  }
+
+  none
+}

@@ -1,0 +1,49 @@
+import ./samples { catalog_of, disk_table, net_table }
+
+const boot = """
+  [cpu0 #1 r0 switch a]
+  [cpu0 #2 r1 load net 0x1000 0x100 aa]
+  [cpu1 #1 r0 switch b]
+  [cpu1 #2 r1 load disk 0x1000 0x100 bb]
+
+  """
+
+fn rewritten(console: [u8]) -> List<u8> {
+  var filter = Filter.new(catalog_of([net_table, disk_table])), output = List<u8>()
+  filter.rewrite(console, edit output)
+  output
+}
+
+fn after_boot(lines: Str) -> Text? { rewritten(boot + lines).utf8()?.strip_prefix(boot) }
+
+expect after_boot("[cpu0 #3 r1] 0x1010 0x5 (0x1041)\n[cpu1 #3 r1] 0x1010")
+  == "[cpu0 #3 r1] net!poll+0x0 0x5 (net!send+0x1)\n[cpu1 #3 r1] disk!seek+0x10"
+
+test "text after an announcement is read once that has taken effect" {
+  expect after_boot("[cpu0 #3 r1 switch b] 0x1010") == "[cpu0 #3 r1 switch b] disk!seek+0x10"
+  unload = "[cpu0 #3 r2 unload net 0x1000] 0x1010"
+  expect after_boot(unload) == unload
+}
+
+test "an address with no stamp before it is left alone" {
+  line = each("0x1010", "0x1010 [cpu0 #3 r1]", "[cpu0 #3 r1] 0x1010 [cpu1 #3 r1] 0x1010")
+  expect after_boot(line) == line
+}
+
+test "an uncertain line is marked if it has an address or an announcement" {
+  expect after_boot("[cpu0 #4 r1] 0x1010 0x1011\r\n[cpu0 #5 r1] hello\r\n")
+    == "[cpu0 #4 r1] 0x1010 0x1011 [uncertain: cpu0's context is unknown]\r\n[cpu0 #5 r1] hello\r\n"
+  expect after_boot("[cpu0 #4 r2 switch b]")
+    == "[cpu0 #4 r2 switch b] [uncertain: b's modules are unknown]"
+}
+
+test "any bytes with no stamp pass through" (console: List<u8>) {
+  expect rewritten(console) == console
+}
+
+test "a damaged console keeps all of its lines" (position: u16, new_byte: u8?) {
+  var console = concat([boot, "[cpu0 #3 r1] 0x101a\n[cpu0 #4 r2 unload net 0x1000]\n"])
+  at = Int(position) % console.size
+  if new_byte is some(byte) { console[at] = byte } else { _ = console.remove(at) }
+  expect rewritten(console).split('\n').count() == console.split('\n').count()
+}
