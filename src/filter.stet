@@ -11,6 +11,8 @@ pub type Filter { catalog: Catalog, machine: Machine }
 
 pub fn Filter.new(take catalog: Catalog) -> Filter { Filter { catalog, machine: Machine.new() } }
 
+pub fn Filter.has_seen_stamp(self) -> Bool { not @machine.processors.is_empty() }
+
 // Adds the rewritten lines to `output`. Only the console's very last line may lack its newline.
 pub fn Filter.rewrite(edit self, lines: [u8], edit output: List<u8>) {
   var rest = lines

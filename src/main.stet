@@ -2,15 +2,66 @@
 import cli
 import io
 import system
+import ./breakpad
+import ./catalog { Catalog }
+import ./filter { Filter }
 
 // Replaces the addresses in a hypervisor's console output with function names.
 data Options {
+  symbols: SymbolPaths,  // a Breakpad symbol table, or a folder with .sym files in or below it
   log: cli.FileOrDash?,  // the console output, or else standard input
 }
 
-Options is cli.Cli { log as "LOG" }
+type SymbolPaths = List<cli.File> where it.size > 0, "is needed at least once"
+
+Options is cli.Cli { symbols as "-s --symbols PATH", log as "LOG" }
 
 type Failure = bad_input(Text) | output_lost(Text)
+
+fn add_table(edit catalog: Catalog, path: Path) {
+  parsed = breakpad.parse(io.read(path)) catch breakpad.BadTable(bad) {
+    fail Failure.bad_input("{path.text()}:{bad.line_number}: {bad.problem.message}")
+  }
+
+  if parsed.overlap_count > 0 {
+    ranges = parsed.overlap_count.with_noun("overlapping range", "overlapping ranges")
+    warn("{path.text()}: left out {ranges}")
+  }
+
+  catalog.add(parsed.symbols) catch conflict {
+    name = conflict.module.name
+    fail Failure.bad_input(
+      "{path.text()}: it differs from an earlier table for this build of {name}"
+    )
+  }
+}
+
+fn add_folder(edit catalog: Catalog, folder: Path) {
+  entries = io
+    .walk(folder, _ => true)
+    .filter(entry => entry.name.ends_with(".sym") and entry.stat.kind != :folder)
+  if entries.is_empty() {
+    fail Failure.bad_input("{folder.text()}: it has no .sym files")
+  }
+
+  for entry in entries {
+    add_table(edit catalog, folder.inside(entry.name) else panic("a walk stays in its folder"))
+  }
+}
+
+fn read_catalog(sources: [cli.File]) -> Catalog {
+  var catalog = Catalog.new()
+  for source in sources {
+    path = source.path()
+    if io.stat(path)?.kind == :folder {
+      add_folder(edit catalog, path)
+    } else {
+      add_table(edit catalog, path)
+    }
+  }
+
+  catalog
+}
 
 // Returns the size of the whole lines that the reader holds, and waits only if it has none. At the
 // end of the input, that includes a last line with no newline, and after that it's 0.
@@ -25,12 +76,14 @@ fn wait_for_lines(edit reader: io.Reader) -> Int {
 }
 
 // Writes each line before it waits for more, since the console may be live and about to hang.
-fn filter_console(log: Path?) {
-  var reader = io.reader_or_stdin(log)
+fn filter_console(edit filter: Filter, log: Path?) {
+  var reader = io.reader_or_stdin(log), output = List<u8>()
   loop {
     size = wait_for_lines(edit reader)
     if size == 0 { return }
-    write_output(reader.buffered()[..size])
+    output.clear()
+    filter.rewrite(reader.buffered()[..size], edit output)
+    write_output(output)
     reader.skip(size)
   }
 }
@@ -40,8 +93,12 @@ fn write_output(output: [u8]) {
 }
 
 fn run(options: Options) {
-  filter_console(options.log?.path()) catch io.Error(e) { fail Failure.bad_input("{e}") }
+  var filter = Filter.new(read_catalog(options.symbols))
+  filter_console(edit filter, options.log?.path())
+  if not filter.has_seen_stamp() { warn("no line has a stamp, such as [cpu0 #1 r0]") }
 }
+
+fn warn(message: Str) { Log.line("crashnames: {system.unquoted_line(message)}") }
 
 fn report(exit_code: u8, message: Str) -> u8 {
   io.report(exit_code, "crashnames: {system.unquoted_line(message)}")
@@ -51,8 +108,9 @@ fn main() -> u8 {
   options = cli.read<Options>("crashnames") catch e { return cli.report(e) }
   run(options) catch failure {
     return match failure {
-      :bad_input(message) => report(2, message)
-      :output_lost(message) => report(3, "the output is incomplete: {message}")
+      io.Error(e) => report(2, "{e}")
+      Failure(:bad_input(message)) => report(2, message)
+      Failure(:output_lost(message)) => report(3, "the output is incomplete: {message}")
     }
   }
 

@@ -1,41 +1,96 @@
 // These tests run the real main on a simulated machine.
 import server/scenarios { CommandResult, becomes_true, run_command, start_command }
+import ./samples { disk_table, net_table }
+
+const boot = """
+  [cpu0 #1 r0 switch a]
+  [cpu0 #2 r1 load net 0x1000 0x100 aa]
+  [cpu0 #3 r2 load disk 0x2000 0x100 bb]
+
+  """
+
+const console = boot + "[cpu0 #4 r2] 0x1010 0x2001\n"
+const named = boot + "[cpu0 #4 r2] net!poll+0x0 disk!seek+0x1\n"
 
 fn with_tool(scene: fn()) {
-  scenarios.run(main, autostart: false, files: [("plain.log", "a\r\n\nb")], scene)
+  scenarios.run(
+    main,
+    autostart: false,
+    files: [
+      ("logs/console", console),
+      ("store/net.sym", net_table),
+      ("store/disk.sym/BB/disk.sym", disk_table),
+      ("store/README", "This isn't a table."),
+      ("bad.sym", disk_table + "\nFUNC 80"),
+      ("changed.sym", disk_table.replace("seek", "spin")),
+      ("aliased.sym", disk_table + "\nFUNC 0 80 0 alias"),
+    ],
+    scene,
+  )
 }
 
 test "the console comes from a file or from standard input" with scenarios {
   with_tool(() => {
-    expect run_command("plain.log") == CommandResult { stdout: "a\r\n\nb" }
-    expect run_command(each("", "-"), input: "a\n") == CommandResult { stdout: "a\n" }
-    expect run_command("") == CommandResult {}
+    expect run_command("-s store logs/console") == CommandResult { stdout: named }
+    expect run_command(each("-s store", "-s store -"), input: console)
+      == CommandResult { stdout: named }
   })
 }
 
-test "a missing log is an error" with scenarios {
+test "a missing table or an overlapping function leaves the other names" with scenarios {
   with_tool(() => {
-    expect run_command("x")
-      == CommandResult { exit_code: 2, stderr: "crashnames: \"x\": no such file or folder\n" }
+    expect run_command("-s store/net.sym logs/console").stdout
+      == boot + "[cpu0 #4 r2] net!poll+0x0 0x2001 (disk+0x1: no symbols)\n"
+    expect run_command("-s store/net.sym --symbols aliased.sym logs/console") == CommandResult {
+      stdout: named,
+      stderr: "crashnames: aliased.sym: left out 1 overlapping range\n",
+    }
+  })
+}
+
+test "a console with no stamps passes through with a warning" with scenarios {
+  with_tool(() => {
+    input = each("", "a\r\n\n0x1010")
+    expect run_command("-s store", input: input) == CommandResult {
+      stdout: input,
+      stderr: "crashnames: no line has a stamp, such as [cpu0 #1 r0]\n",
+    }
+  })
+}
+
+fn refusal(message: Str) -> CommandResult {
+  CommandResult { exit_code: 2, stderr: "crashnames: {message}\n" }
+}
+
+test "input that can't be used is refused before anything is printed" with scenarios {
+  with_tool(() => {
+    expect run_command("-s store x") == refusal("\"x\": no such file or folder")
+    expect run_command("-s x logs/console") == refusal("\"x\": no such file or folder")
+    expect run_command("-s logs logs/console") == refusal("logs: it has no .sym files")
+    expect run_command("-s bad.sym logs/console")
+      == refusal("bad.sym:3: expected FUNC START SIZE PARAMETERS NAME")
+    expect run_command("-s store -s changed.sym logs/console")
+      == refusal("changed.sym: it differs from an earlier table for this build of disk")
+    expect run_command("logs/console").exit_code == 2
   })
 }
 
 test "each line of a live console is printed as soon as it ends" with scenarios {
   with_tool(() => {
-    process = start_command("")
-    process.type_text("one\ntw")
-    expect becomes_true(1s, () => process.stdout() == "one\n")
-    process.type_text("o\nthree")
-    expect becomes_true(1s, () => process.stdout() == "one\ntwo\n")
+    process = start_command("-s store")
+    process.type_text(boot + "[cpu0 #4 r2] 0x10")
+    expect becomes_true(1s, () => process.stdout() == boot)
+    process.type_text("10 0x2001\nhalt")
+    expect becomes_true(1s, () => process.stdout() == named)
     process.close_input()
     expect process.wait_for_exit(1s) == 0
-    expect process.stdout() == "one\ntwo\nthree"
+    expect process.stdout() == named + "halt"
   })
 }
 
 test "a reader that goes away ends the tool with 141" with scenarios {
   with_tool(() => {
-    process = start_command("plain.log")
+    process = start_command("-s store logs/console")
     process.close_output()
     expect process.wait_for_exit(1m) == 141
   })
