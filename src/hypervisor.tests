@@ -1,0 +1,102 @@
+// Checks the filter against a simulated hypervisor, which knows the truth and which lines were
+// lost. It works out each expected line from README.md's rules, and uses none of the filter's code.
+import random
+import ./filter { Filter }
+import ./samples { catalog_of }
+
+// Each slot can hold one module, and every context uses the same slots.
+const slot_count = 3
+const slot_size = 0x10
+
+// A module's one function covers offsets 4 to 11, and there's no table for build 3.
+const tables: List<Text> = [
+  "MODULE Linux x86_64 0 net\nFUNC 4 8 0 net_v0",
+  "MODULE Linux x86_64 1 net\nFUNC 4 8 0 net_v1",
+  "MODULE Linux x86_64 2 net\nFUNC 4 8 0 net_v2",
+]
+
+type Guest {
+  builds_by_slot: Map<Int, Int> = Map(),
+  revision: Int = 0,
+  has_missed_change: Bool = false,
+}
+
+type Cpu { guest: Int = 0, line: Int = 0, is_followed: Bool = false }
+
+type Hypervisor { cpus: List<Cpu>, guests: List<Guest> }
+
+type Action = talk | switch(guest: Int) | toggle(slot: Int, build: Int) | reset
+
+// Carries out the action, and returns its announcement.
+fn Hypervisor.perform(edit self, cpu_id: Int, action: Action, is_lost: Bool) -> Text {
+  edit cpu = @cpus[cpu_id]
+  cpu.line += 1
+  cpu.is_followed = not is_lost and (cpu.is_followed or action is :switch(_))
+  edit guest = @guests[cpu.guest]
+  match action {
+    :talk => ""
+    :switch(next) => {
+      cpu.guest = next
+      " switch g{next}"
+    }
+    :reset => {
+      guest = Guest { revision: guest.revision + 1, has_missed_change: not cpu.is_followed }
+      " reset"
+    }
+    :toggle(slot, build) => {
+      guest.revision += 1
+      if not cpu.is_followed { guest.has_missed_change = true }
+      base = "0x{(slot * slot_size).hex(1)}"
+      if guest.builds_by_slot.swap_remove(slot) is not none { return " unload net {base}" }
+      guest.builds_by_slot[slot] = build
+      " load net {base} 0x{slot_size.hex(1)} {build}"
+    }
+  }
+}
+
+fn Hypervisor.expected_text(self, cpu_id: Int, address: Int) -> Text {
+  cpu = @cpus[cpu_id]
+  guest = @guests[cpu.guest]
+  raw = "0x{address.hex(1)}"
+  if not cpu.is_followed { return "{raw} [uncertain: cpu{cpu_id}'s context is unknown]" }
+  if guest.has_missed_change {
+    return "{raw} [uncertain: g{cpu.guest}'s modules are unknown]"
+  }
+
+  build = guest.builds_by_slot.get(address / slot_size) else return raw
+  offset = address % slot_size
+  if build == 3 {
+    return "{raw} (net+0x{offset.hex(1)}: symbols are for another build)"
+  }
+
+  if not (4 <= offset <= 11) { return "{raw} (net+0x{offset.hex(1)}: not in a function)" }
+  "net!net_v{build}+0x{offset - 4}"
+}
+
+fn random_action(edit rng: random.Rng) -> Action {
+  match rng.below(16) {
+    0 => :reset
+    1..=5 => :switch(rng.below(3))
+    6..=10 => :toggle(rng.below(slot_count), rng.below(4))
+    else => :talk
+  }
+}
+
+test "whichever lines are lost, each line is named truly or marked as uncertain" (seed: u64) {
+  loss_percent = each(0, 3, 30)
+  var rng = random.new(seed), filter = Filter.new(catalog_of(tables.map(contents => contents[..])))
+  var hypervisor = Hypervisor { cpus: List.filled(3, Cpu {}), guests: List.filled(3, Guest {}) }
+  for _ in 0..300 {
+    cpu_id = rng.below(3)
+    is_lost = rng.below(100) < loss_percent
+    announcement = hypervisor.perform(cpu_id, random_action(edit rng), is_lost)
+    if is_lost { continue }
+
+    cpu = hypervisor.cpus[cpu_id]
+    stamp = "[cpu{cpu_id} #{cpu.line} r{hypervisor.guests[cpu.guest].revision}{announcement}]"
+    address = rng.below((slot_count + 1) * slot_size)
+    var output = List<u8>()
+    filter.rewrite("{stamp} 0x{address.hex(1)}", edit output)
+    expect output.utf8() == "{stamp} {hypervisor.expected_text(cpu_id, address)}"
+  }
+}
