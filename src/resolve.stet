@@ -13,7 +13,27 @@ pub type Symbol = named(function: read Function, offset: u64) | unnamed(Unnamed)
 
 pub data Location { module: read Module, module_offset: u64, symbol: Symbol }
 
+// The symbol comes from a function that covers the offset, in a table for this very build. It has
+// no name only if there's no such function.
+spec fn is_right(symbol: Symbol, catalog: Catalog, module: Module, module_offset: u64) -> Bool {
+  symbols = catalog.tables.get(module) else return symbol is :unnamed(:no_table | :wrong_build)
+  match symbol {
+    :named(function, offset) => symbols.module == module.name
+      and symbols.builds.has(module.build)
+      and any entry in symbols.functions.entries {
+        identical(entry.value, function)
+          and entry.span.first + offset == module_offset
+          and module_offset <= entry.span.last
+      }
+    :unnamed(why) => why == :gap and every entry in symbols.functions.entries {
+      module_offset < entry.span.first or entry.span.last < module_offset
+    }
+  }
+}
+
 fn find_symbol(catalog: Catalog, module: Module, module_offset: u64) -> Symbol {
+  claim is_right(result, catalog, module, module_offset)
+
   symbols = catalog.tables.get(module)
     else return :unnamed(if catalog.has_any_build(module.name) { :wrong_build } else { :no_table })
 
@@ -23,6 +43,20 @@ fn find_symbol(catalog: Catalog, module: Module, module_offset: u64) -> Symbol {
 
 // Returns none if the address isn't in any of the modules.
 pub fn locate(catalog: Catalog, modules: SpanMap<Module>, address: u64) -> Location? {
+  claim (result is not none)
+    == any entry in modules.entries { entry.span.first <= address <= entry.span.last }
+
+  // With `is_right`, this says that base + function's start + offset is the address.
+  claim if result is some(location) {
+    every entry in modules.entries {
+      if entry.span.first <= address <= entry.span.last {
+        location.module == entry.value
+          and entry.span.first + location.module_offset == address
+          and is_right(location.symbol, catalog, entry.value, location.module_offset)
+      }
+    }
+  }
+
   loaded = try modules.find(address)
   module_offset = address - loaded.span.first
   symbol = find_symbol(catalog, loaded.value, module_offset)

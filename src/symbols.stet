@@ -22,6 +22,16 @@ pub data Function {
 
 // Returns the inlined functions that the offset is in, with each caller before its callee.
 pub fn Function.inlined_at(self, offset: u64) -> List<Callee> {
+  // Each one's call covers the offset, and the list goes as deep as such calls do.
+  claim result.size <= @inline_levels.size
+  claim every depth, callee in result {
+    any call in @inline_levels[depth].entries { call.span.has(offset) and call.value == callee }
+  }
+
+  claim if @inline_levels.get(result.size) is some(deeper) {
+    every call in deeper.entries { not call.span.has(offset) }
+  }
+
   var callees = List<Callee>()
   for level in @inline_levels {
     call = level.find(offset) else break
