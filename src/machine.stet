@@ -1,4 +1,5 @@
 // Follows which context each processor is running, and which modules each context has loaded.
+import ./history { History }
 import ./spans { SpanMap }
 import ./stamps { Counter, Stamp }
 import ./symbols { Module }
@@ -22,7 +23,23 @@ pub type Machine {
   pub readonly layouts: Map<Text, Layout> = Map(),
 }
 
-pub fn Machine.new() -> Machine { Machine {} }
+// All that the machine believes is true. A line that's lost changes neither of the two, so if every
+// line that arrives keeps this true, it holds whichever lines are lost.
+pub spec fn Machine.agrees_with(self, history: History) -> Bool {
+  (every cpu, processor in @processors {
+    processor.context is none
+      or history.contexts.get((cpu, processor.last_line)) == processor.context
+  })
+    and every context, layout in @layouts {
+      history.had_exactly(context, layout.revision, layout.modules.entries)
+    }
+}
+
+pub fn Machine.new() -> Machine {
+  claim every history: History { result.agrees_with(history) }
+
+  Machine {}
+}
 
 // Brings a context's layout up to a line of its own. Returns false if that can't be done.
 fn Layout.follow(edit self, stamp: Stamp) -> Bool {
@@ -47,7 +64,7 @@ fn Layout.is_loaded(self, name: Str, base: u64) -> Bool {
 }
 
 // A processor's lines only count up, so if they go back, the hypervisor has started again.
-pub fn Machine.is_restart(self, stamp: Stamp) -> Bool {
+fn Machine.is_restart(self, stamp: Stamp) -> Bool {
   @processors.get(stamp.cpu) is some(processor) and stamp.line <= processor.last_line
 }
 
@@ -60,6 +77,30 @@ fn Machine.context_of(self, stamp: Stamp) -> Text? {
 
 // Takes in the next line that arrived, and says what its addresses can be resolved against.
 pub fn Machine.observe(edit self, stamp: Stamp) -> View {
+  // A certain view has the line's true context, and exactly the modules that it had at that moment.
+  claim every history: History {
+    if history.printed(stamp) and (old self).agrees_with(history) {
+      @agrees_with(history)
+        and if result is :certain(context) {
+          history.contexts.get((stamp.cpu, stamp.line)) == context
+            and @layouts.get(context) is some(layout)
+            and history.had_exactly(context, stamp.revision, layout.modules.entries)
+        }
+    }
+  }
+
+  // A line never affects another processor or another context, unless it shows a restart.
+  claim if not (old self).is_restart(stamp) {
+    (every cpu: Counter {
+      cpu == stamp.cpu or @processors.get(cpu) == (old @processors).get(cpu)
+    })
+      and every other: Text {
+        result == :certain(other)
+          or result == :uncertain(:unknown_modules(other))
+          or identical(@layouts.get(other), (old @layouts).get(other))
+      }
+  }
+
   if @is_restart(stamp) { self = Machine.new() }
 
   running = @context_of(stamp)

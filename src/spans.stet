@@ -51,6 +51,8 @@ pub fn SpanMap.find(self, address: u64) -> read Entry<T>? {
 
 // Returns false, and adds nothing, if the span overlaps one that's already there.
 pub fn SpanMap.add(edit self, span: Span, take value: T) -> Bool {
+  claim result == every entry in old @entries { not entry.span.overlaps(span) }
+
   at = @position(span.first)
   if @entries.get(at) is some(next) and next.span.overlaps(span) { return false }
   @entries.insert(at, Entry { span, value })
