@@ -1,4 +1,6 @@
 // The command. Only this module reads or writes anything.
+must only panic explicitly
+
 import cli
 import io
 import system
