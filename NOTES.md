@@ -19,3 +19,25 @@
    announced again, and other contexts keep their names.
 5. An address in a known function of a certain context always gets its name and its inlined callers.
 6. No console output is lost or reordered. Only addresses are replaced, and notes added.
+
+## Other rules that a user would notice
+- A line number that repeats or goes back means that the hypervisor restarted, and everything is
+  forgotten. A restart that leaves no such sign can't be told from lost lines.
+- A guest that's made again under an old name has to carry on from the old revision, with a reset.
+- A load that overlaps a loaded module, or an unload that matches none by name and base, makes its
+  context uncertain. One module may be loaded at several bases.
+- A load, unload or reset from a processor whose context is unknown counts as lost.
+- A line with a damaged stamp, an unknown announcement or two stamps passes through unchanged, and
+  counts as lost. Damage that leaves a line looking whole isn't noticed.
+- Text before the stamp, such as a logger's time, is allowed and is left alone.
+- An uncertain line is only marked if it has an address or an announcement.
+- Any number that looks like an address and falls in a module is named, even if it's really data.
+- A return address is looked up as it's printed, and isn't moved back into its call.
+- Names of modules and contexts are one word with no brackets, and their case matters. A build id is
+  hex, in either case, and has to match in full.
+- `PUBLIC` symbols have no size, so they give no names. Source files and lines aren't printed.
+- If two functions overlap, or two inlined calls at one depth, the one that starts first is kept, or
+  else the one that's listed first. The other is left out whole, with a warning.
+- A table that's malformed, two different tables for one build of a module, or a folder with no
+  tables stops the run before it prints anything.
+- If no line had a stamp, there's a warning at the end.
