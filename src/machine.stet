@@ -89,6 +89,15 @@ pub fn Machine.observe(edit self, stamp: Stamp) -> View {
     }
   }
 
+  // The only context that a line puts in doubt is its own.
+  claim if result is :uncertain(:unknown_modules(context)) {
+    every history: History {
+      if history.printed(stamp) and (old self).agrees_with(history) {
+        history.contexts.get((stamp.cpu, stamp.line)) == context
+      }
+    }
+  }
+
   // A line never affects another processor or another context, unless it shows a restart.
   claim if not (old self).is_restart(stamp) {
     (every cpu: Counter {
