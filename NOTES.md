@@ -28,7 +28,11 @@
   context uncertain. One module may be loaded at several bases.
 - A load, unload or reset from a processor whose context is unknown counts as lost.
 - A line with a damaged stamp, an unknown announcement or two stamps passes through unchanged, and
-  counts as lost. Damage that leaves a line looking whole isn't noticed.
+  counts as lost, even if it also has a whole stamp. Damage that leaves a line looking whole isn't
+  noticed.
+- A damaged stamp is a `[cpu` that isn't closed, a `]` after two of the labels `cpu`, `#` and `r` in
+  that order, or a `]` with no `[` that ends a revision or an announcement. A label has no letter
+  next to it. So `[cpu1]`, `[cpufreq]`, `[r1, #4]` and a lone `]` are ordinary text.
 - Text before the stamp, such as a logger's time, is allowed and is left alone.
 - An uncertain line is only marked if it has an address or an announcement.
 - Any number that looks like an address and falls in a module is named, even if it's really data.

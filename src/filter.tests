@@ -47,3 +47,43 @@ test "a damaged console keeps all of its lines" (position: u16, new_byte: u8?) {
   if new_byte is some(byte) { console[at] = byte } else { _ = console.remove(at) }
   expect rewritten(console).split('\n').count() == console.split('\n').count()
 }
+
+// Runs cpu1's line, with this for its stamp, together with one of cpu0's. Their guests have
+// different functions at the address, so neither may name it, and both have lost a line.
+fn expect_both_lost(stamp: [u8]) {
+  other = concat([stamp, " at 0x1010 "])
+  whole = "[cpu0 #3 r1] fault 0x1010 "
+  for line in [concat([whole, other]), concat([other, whole])] {
+    expect rewritten(concat([boot, line, "\n[cpu0 #4 r1] 0x1010\n[cpu1 #4 r1] 0x1010"])) == concat([
+      boot,
+      line,
+      "\n[cpu0 #4 r1] 0x1010 [uncertain: cpu0's context is unknown]",
+      "\n[cpu1 #4 r1] 0x1010 [uncertain: cpu1's context is unknown]",
+    ])
+  }
+}
+
+const next_stamps: List<Text> = [
+  "[cpu1 #3 r1]",
+  "[cpu1 #3 r1 switch b]",
+  "[cpu1 #3 r2 load net 0x2000 0x100 aa]",
+  "[cpu1 #3 r2 unload disk 0x1000]",
+  "[cpu1 #3 r2 reset]",
+]
+
+test "lines that ran together get no names, whichever byte of a stamp is lost, changed or added" {
+  stamp = each(next_stamps).bytes
+  for at in 0..stamp.size {
+    expect_both_lost(concat([stamp[..at], stamp[at + 1..]]))
+    for byte in [u8(0xff), ' ', '7', 'x', '[', ']'] {
+      expect_both_lost(concat([stamp[..at], [byte], stamp[at + 1..]]))
+      expect_both_lost(concat([stamp[..at], [byte], stamp[at..]]))
+    }
+  }
+}
+
+test "lines that ran together get no names, if a stamp has lost its start or its end" {
+  stamp = each(next_stamps).bytes
+  for start in 0..="[cpu1 #3 ".size { expect_both_lost(stamp[start..]) }
+  for end in "[cpu".size..stamp.size { expect_both_lost(stamp[..end]) }
+}

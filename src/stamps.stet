@@ -56,19 +56,77 @@ fn parse(inside: [u8]) -> Stamp? {
   stamp
 }
 
+// A counter's label stands apart from letters, so `cpufreq`, `#GP` and `cr3` have none.
+fn has_label_at(piece: [u8], label: Str, at: Size) -> Bool {
+  require at < piece.size
+
+  piece[at..].starts_with(label)
+    and not (piece.get(at - 1) is some(before) and before.is_letter())
+    and not (piece.get(at + label.size) is some(after) and after.is_letter())
+}
+
+// They have to be in a stamp's order, since disassembly has operands such as `[r1, #4]`.
+fn has_two_labels(piece: [u8]) -> Bool {
+  var has_cpu = false, has_line = false
+  for at in 0..piece.size {
+    if has_label_at(piece, "cpu", at) { has_cpu = true }
+    if has_label_at(piece, "#", at) {
+      if has_cpu { return true }
+      has_line = true
+    }
+
+    if (has_cpu or has_line) and has_label_at(piece, "r", at) { return true }
+  }
+
+  false
+}
+
+const digits = ascii_set("0123456789")
+const max_announcement_words = 5
+
+fn ends_like_stamp(piece: [u8]) -> Bool {
+  before_number = piece.trim_end_chars(digits)
+  if before_number.size < piece.size and before_number.ends_with("r") { return true }
+
+  text = piece.utf8_lossy()
+  words = text.words().list()
+  for count in 1..=max_announcement_words {
+    if parse_announcement(words.last_items(count)) is not none { return true }
+  }
+
+  false
+}
+
+// Tells what's left of a damaged stamp from ordinary text, such as `[cpu1]`. A piece runs from one
+// bracket to the next. It's opened if it comes after a `[`, and closed if a `]` comes after it.
+fn is_remnant(piece: [u8], is_opened: Bool, is_closed: Bool) -> Bool {
+  if is_closed {
+    return has_two_labels(piece) or (not is_opened and ends_like_stamp(piece))
+  }
+
+  is_opened and not piece.is_empty() and has_label_at(piece, "cpu", 0)
+}
+
 const brackets = ascii_set("[]")
 
-// Finds the line's stamp, which may come after a logger's prefix. A line with two has none: two
-// lines ran together there, and nothing says which processor printed which part.
+// Finds the line's stamp, which may come after a logger's prefix. A line with two has none, even if
+// one is damaged: two lines ran together there, and nothing says which processor printed which
+// part.
 pub fn find(line: [u8]) -> Stamped? {
-  var found: Stamped? = none, at = 0
-  while line[at..].find_bytes("[cpu") is some(distance) {
-    start = at + distance + 1
-    at = start + line[start..].find_in_or_end(brackets)
-    if line.get(at) != ']' { continue }
-    stamp = parse(line[start..at]) else continue
-    if found is not none { return none }
-    found = Stamped { stamp, text_start: at + 1 }
+  var found: Stamped? = none, start = 0
+  while start < line.size {
+    end = start + line[start..].find_in_or_end(brackets)
+    piece = line[start..end]
+    is_opened = line.get(start - 1) == '['
+    is_closed = line.get(end) == ']'
+    if is_opened and is_closed and piece.starts_with("cpu") and parse(piece) is some(stamp) {
+      if found is not none { return none }
+      found = Stamped { stamp, text_start: end + 1 }
+    } else if is_remnant(piece, is_opened, is_closed) {
+      return none
+    }
+
+    start = end + 1
   }
 
   found

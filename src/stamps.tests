@@ -3,7 +3,36 @@ expect find("[cpu2 #17 r3] hello")
 
 test "a stamp may follow a prefix, and other brackets aren't stamps" {
   expect find("[12:00:01] [cpu2 #17 r3] [cpu1] is up")?.text_start == 24
-  expect find("[cpu0 #4 r[cpu2 #17 r3] hello")?.stamp.cpu == 2
+}
+
+test "ordinary text isn't taken for a damaged stamp" {
+  text = each(
+    "[cpu1] [cpu 1] [cpu0-3] [cpu1 is up] [cpu1 #GP] [cpu1 cr3=0x1000] [vcpu1 #14]",
+    "[<ffffffff81000010>] poll [cpufreq_ondemand] [#1] [cpuid",
+    "ldr r0, [r1, #4]; mov rax, [rbx + r8]",
+    "cpu1 frame #3 r8=0x10",
+    "[0x1000, 0x2000) (0x1000, 0x2000] ], []",
+    "\u{1b}[31mcpu1 #3 r8\u{1b}[0m",
+  )
+  expect find("[cpu2 #17 r3] {text}")?.text_start == 13
+  expect find("{text} [cpu2 #17 r3]")?.text_start == text.size + 14
+}
+
+test "a damaged stamp before or after a whole one leaves the line with none" {
+  damaged = each(
+    "[cpu1 #3 r]",
+    "[cpu1 #]",
+    "[cpu1 3 r1]",
+    "[cp1 #3 r1]",
+    "[cpu1 #3 r1 swich a]",
+    "[cpu0 #4 r",
+    "[cpu",
+    "cpu1 #3 r1]",
+    "r1]",
+    "switch a]",
+  )
+  expect find("{damaged}[cpu2 #17 r3] hello") is none
+  expect find("[cpu2 #17 r3] fault {damaged} at 0x1000") is none
 }
 
 expect find("[cpu0 #4 r1] rip=0xff[cpu2 #17 r3] rip=0x1000") is none

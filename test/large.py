@@ -50,6 +50,7 @@ stamp = "[cpu0 #3 r1]"
 long_line = (stamp + f" {BASE + 0x11:x}" * 1_000_000, stamp + f" {named(0)}" * 1_000_000)
 check("a million addresses on one line", unchanged(BOOT) + [long_line])
 check("a line of broken stamps", unchanged(BOOT + ["[cpu" * 2_000_000]))
+check("a line of ordinary brackets", unchanged(BOOT + ["[cpu1] x] [" * 1_000_000]))
 
 loads = [f"[cpu0 #{n + 1} r{n} load m{n} {BASE - n * 0x1000:#x} 0x1000 bb]" for n in range(2, 20_000)]
 check("20,000 modules, each below the last", unchanged(BOOT + loads))
