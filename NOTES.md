@@ -23,6 +23,8 @@
 ## Other rules that a user would notice
 - A line number that repeats or goes back means that the hypervisor restarted, and everything is
   forgotten. A restart that leaves no such sign can't be told from lost lines.
+- A revision that goes back makes its context uncertain, as one that jumps does. Only the context's
+  own reset or a restart ends that. A reset is believed at any revision.
 - A guest that's made again under an old name has to carry on from the old revision, with a reset.
 - A load that overlaps a loaded module, or an unload that matches none by name and base, makes its
   context uncertain. One module may be loaded at several bases.

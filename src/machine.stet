@@ -21,6 +21,8 @@ pub type Machine {
   pub readonly processors: Map<Counter, Processor> = Map(),
   // A context that's uncertain is left out, so that its old modules can't be used by mistake.
   pub readonly layouts: Map<Text, Layout> = Map(),
+  // Those contexts are listed here until they're reset, or they'd be taken for new ones.
+  pub readonly doubted: Set<Text> = Set(),
 }
 
 // All that the machine believes is true. A line that's lost changes neither of the two, so if every
@@ -116,10 +118,14 @@ pub fn Machine.observe(edit self, stamp: Stamp) -> View {
   @processors[stamp.cpu] = Processor { last_line: stamp.line, context: running }
   context = running else return :uncertain(:unknown_context)
 
+  if stamp.announcement is some(:reset) { _ = @doubted.swap_remove(context) }
+  if @doubted.has(context) { return :uncertain(:unknown_modules(context)) }
+
   // Every context starts at revision 0, with no modules.
   edit layout = @layouts.get_or_insert(context, Layout { revision: 0, modules: SpanMap() })
   if layout.follow(stamp) { return :certain(context) }
 
   _ = @layouts.swap_remove(context)
+  @doubted.add(context)
   :uncertain(:unknown_modules(context))
 }
