@@ -21,9 +21,12 @@ type Guest {
   has_missed_change: Bool = false,
 }
 
-type Cpu { guest: Int = 0, line: Int = 0, is_followed: Bool = false }
+type Cpu { guest: Int = 0, line: Int = 0, is_followed: Bool = false, was_heard: Bool = false }
 
-type Hypervisor { cpus: List<Cpu>, guests: List<Guest> }
+type Hypervisor {
+  cpus: List<Cpu> = List.filled(3, Cpu {}),
+  guests: List<Guest> = List.filled(3, Guest {}),
+}
 
 type Action = talk | switch(guest: Int) | toggle(slot: Int, build: Int) | reset
 
@@ -31,6 +34,7 @@ type Action = talk | switch(guest: Int) | toggle(slot: Int, build: Int) | reset
 fn Hypervisor.perform(edit self, cpu_id: Int, action: Action, is_lost: Bool) -> Text {
   edit cpu = @cpus[cpu_id]
   cpu.line += 1
+  if not is_lost { cpu.was_heard = true }
   cpu.is_followed = not is_lost and (cpu.is_followed or action is :switch(_))
   edit guest = @guests[cpu.guest]
   match action {
@@ -82,21 +86,48 @@ fn random_action(edit rng: random.Rng) -> Action {
   }
 }
 
+fn Filter.rewritten(edit self, line: [u8]) -> List<u8> {
+  var output = List<u8>()
+  @rewrite(line, edit output)
+  output
+}
+
+// Loses or changes one byte.
+fn damaged(edit rng: random.Rng, stamp: Str) -> List<u8> {
+  var bytes = copy stamp.bytes
+  at = rng.below(bytes.size)
+  byte = u8(rng.below(256))
+  if byte == '\n' or rng.below(2) == 0 { _ = bytes.remove(at) } else { bytes[at] = byte }
+  bytes
+}
+
 test "whichever lines are lost, each line is named truly or marked as uncertain" (seed: u64) {
   loss_percent = each(0, 3, 30)
+  restart_percent = each(0, 2)
   var rng = random.new(seed), filter = Filter.new(catalog_of(tables.map(contents => contents[..])))
-  var hypervisor = Hypervisor { cpus: List.filled(3, Cpu {}), guests: List.filled(3, Guest {}) }
+  var hypervisor = Hypervisor {}, unended_line: Text? = none
   for _ in 0..300 {
     cpu_id = rng.below(3)
     is_lost = rng.below(100) < loss_percent
-    announcement = hypervisor.perform(cpu_id, random_action(edit rng), is_lost)
-    if is_lost { continue }
 
+    // A restart can only be noticed if its first line to arrive has a number that goes back.
+    would_show = not is_lost and hypervisor.cpus[cpu_id].was_heard
+    if would_show and rng.below(100) < restart_percent { hypervisor = Hypervisor {} }
+
+    announcement = hypervisor.perform(cpu_id, random_action(edit rng), is_lost)
     cpu = hypervisor.cpus[cpu_id]
     stamp = "[cpu{cpu_id} #{cpu.line} r{hypervisor.guests[cpu.guest].revision}{announcement}]"
     address = rng.below((slot_count + 1) * slot_size)
-    var output = List<u8>()
-    filter.rewrite("{stamp} 0x{address.hex(1)}", edit output)
-    expect output.utf8() == "{stamp} {hypervisor.expected_text(cpu_id, address)}"
+    text = " 0x{address.hex(1)}"
+    if not is_lost {
+      expect filter.rewritten(stamp + text).utf8()
+        == "{stamp} {hypervisor.expected_text(cpu_id, address)}"
+    } else if unended_line.take() is some(first) {
+      // Some lost lines do arrive, but run together in pairs, with the second stamp damaged.
+      garbled = concat([first, damaged(edit rng, stamp), text])
+      expect filter.rewritten(garbled) == garbled
+    } else if rng.below(2) == 0 {
+      unended_line = stamp + text
+    }
   }
 }
