@@ -1,6 +1,6 @@
 // Follows which context each processor is running, and which modules each context has loaded.
 import ./history { History }
-import ./spans { SpanMap }
+import ./spans { Entry, SpanMap }
 import ./stamps { Counter, Stamp }
 import ./symbols { Module }
 
@@ -24,6 +24,7 @@ pub type Machine {
   // Those contexts are listed here until they're reset, or they'd be taken for new ones.
   pub readonly doubted: Set<Text> = Set(),
 }
+  claim every context in @doubted { not @layouts.has(context) }
 
 // All that the machine believes is true. A line that's lost changes neither of the two, so if every
 // line that arrives keeps this true, it holds whichever lines are lost.
@@ -35,6 +36,53 @@ pub spec fn Machine.agrees_with(self, history: History) -> Bool {
     and every context, layout in @layouts {
       history.had_exactly(context, layout.revision, layout.modules.entries)
     }
+}
+
+pub spec fn Machine.shows_restart(self, stamp: Stamp) -> Bool {
+  @processors.get(stamp.cpu) is some(processor) and stamp.line <= processor.last_line
+}
+
+// The stamp is true, and so is all that the machine believes. If the stamp shows a restart, the
+// history may be a new one, whatever the machine believed of the last.
+pub spec fn Machine.is_told_truth(self, history: History, stamp: Stamp) -> Bool {
+  history.printed(stamp) and (@agrees_with(history) or @shows_restart(stamp))
+}
+
+// The line's revision follows on from the layout's, and its change fits the modules.
+spec fn follows_on(stamp: Stamp, revision: Int, modules: [Entry<Module>]) -> Bool {
+  match stamp.announcement {
+    none | some(:switch(_)) => stamp.revision == revision
+    some(:reset) => true
+    some(:load(span, _)) => stamp.revision == revision + 1 and every module in modules {
+      module.span.last < span.first or span.last < module.span.first
+    }
+    some(:unload(name, base)) => stamp.revision == revision + 1
+      and any module in modules { module.span.first == base and module.value.name == name }
+  }
+}
+
+// Says whether a line of this context is certain, by the rules in README.md and NOTES.md.
+spec fn Machine.can_follow(self, context: Text, stamp: Stamp) -> Bool {
+  if @shows_restart(stamp) { return follows_on(stamp, 0, []) }
+  if @doubted.has(context) { return stamp.announcement is some(:reset) }
+  layout = @layouts.get(context) else return follows_on(stamp, 0, [])
+  follows_on(stamp, layout.revision, layout.modules.entries)
+}
+
+// The context that the line announces, or else that of its processor's line just before it.
+spec fn Machine.announced_context(self, stamp: Stamp) -> Text? {
+  if stamp.announcement is some(:switch(context)) { return context }
+  processor = try @processors.get(stamp.cpu)
+  if stamp.line == processor.last_line + 1 { processor.context } else { none }
+}
+
+pub spec fn Machine.view_of(self, stamp: Stamp) -> View {
+  context = @announced_context(stamp) else return :uncertain(:unknown_context)
+  if @can_follow(context, stamp) {
+    :certain(context)
+  } else {
+    :uncertain(:unknown_modules(context))
+  }
 }
 
 pub fn Machine.new() -> Machine {
@@ -81,7 +129,7 @@ fn Machine.context_of(self, stamp: Stamp) -> Text? {
 pub fn Machine.observe(edit self, stamp: Stamp) -> View {
   // A certain view has the line's true context, and exactly the modules that it had at that moment.
   claim every history: History {
-    if history.printed(stamp) and (old self).agrees_with(history) {
+    if (old self).is_told_truth(history, stamp) {
       @agrees_with(history)
         and if result is :certain(context) {
           history.contexts.get((stamp.cpu, stamp.line)) == context
@@ -94,14 +142,43 @@ pub fn Machine.observe(edit self, stamp: Stamp) -> View {
   // The only context that a line puts in doubt is its own.
   claim if result is :uncertain(:unknown_modules(context)) {
     every history: History {
-      if history.printed(stamp) and (old self).agrees_with(history) {
+      if (old self).is_told_truth(history, stamp) {
         history.contexts.get((stamp.cpu, stamp.line)) == context
       }
     }
   }
 
+  // A line is uncertain just when the rules say so.
+  claim result == (old self).view_of(stamp)
+
+  // A line that's uncertain leaves its processor or its context in doubt.
+  claim @processors.get(stamp.cpu)
+    == Processor { last_line: stamp.line, context: (old self).announced_context(stamp) }
+  claim if result is :uncertain(:unknown_modules(context)) { @doubted.has(context) }
+
+  // A context in doubt stays so, and has no certain line, until its own reset or a restart.
+  claim every context in old @doubted {
+    (old self).shows_restart(stamp)
+      or (stamp.announcement is some(:reset) and result == :certain(context))
+      or (@doubted.has(context) and result != :certain(context))
+  }
+
+  // Nothing else puts a context in doubt, and a certain line is one that the next can follow.
+  claim every context in @doubted {
+    result == :uncertain(:unknown_modules(context))
+      or ((old @doubted).has(context) and not (old self).shows_restart(stamp))
+  }
+
+  claim if result is :certain(context) { @layouts.get(context)?.revision == stamp.revision }
+
+  // A restart leaves nothing but what its own line says.
+  claim if (old self).shows_restart(stamp) {
+    (every cpu, _ in @processors { cpu == stamp.cpu })
+      and every context, _ in @layouts { result == :certain(context) }
+  }
+
   // A line never affects another processor or another context, unless it shows a restart.
-  claim if not (old self).is_restart(stamp) {
+  claim if not (old self).shows_restart(stamp) {
     (every cpu: Counter {
       cpu == stamp.cpu or @processors.get(cpu) == (old @processors).get(cpu)
     })
