@@ -11,3 +11,40 @@ test "an address is a whole word that fits in 64 bits" {
   expect first(word) is none
   expect first("1".repeat(each(15, 17))) is none
 }
+
+table Word  | text: Str             | value: u64? {
+  short     | "0x1F"                | 0x1f
+  padded    | "0X00000000000000001" | 1
+  bare      | "ffffffff81000010"    | 0xffff_ffff_8100_0010
+  decimal   | "4096"                | none
+  suffixed  | "0x10_irq"            | none
+  prefixed  | "m0x10"               | none
+  too_large | "0x10000000000000000" | none
+}
+
+table Separator | text: Str {
+  space         | " "
+  bracket       | ":[<"
+  color         | "\u{1b}[1;31m"
+  erase         | "\u{1b}[K"
+  arrow         | "→"
+}
+
+test "each address in a line is found, and nothing else" (parts: List<(Word, Separator)>) {
+  var text = "", expected = List<Address>()
+  for (word, separator) in parts {
+    if word.value is some(value) {
+      expected.push(Address { value, start: text.size, end: text.size + word.text.size })
+    }
+
+    text.add("{word.text}{separator.text}")
+  }
+
+  var at = 0
+  for address in expected {
+    expect find(text, at) == address
+    at = address.end
+  }
+
+  expect find(text, at) is none
+}
