@@ -50,13 +50,7 @@ fn name_addresses(catalog: Catalog, modules: SpanMap<Module>, text: [u8], edit o
   var at = 0
   while addresses.find(text, at) is some(address) {
     output.extend(text[at..address.start])
-    original = text[address.start..address.end]
-    if resolve.locate(catalog, modules, address.value) is some(location) {
-      output.extend(location.describe(original.utf8() else panic("an address is ASCII")))
-    } else {
-      output.extend(original)
-    }
-
+    resolve.write(catalog, modules, address.value, text[address.start..address.end], edit output)
     at = address.end
   }
 

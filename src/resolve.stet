@@ -2,6 +2,7 @@
 import ./catalog { Catalog }
 import ./spans { SpanMap }
 import ./symbols { Function, Module }
+import ./wording
 
 pub table Unnamed | reason: Str {
   no_table        | "no symbols"
@@ -65,6 +66,12 @@ pub fn locate(catalog: Catalog, modules: SpanMap<Module>, address: u64) -> Locat
 
 // Returns what's printed in place of the address, which was spelled as `original`.
 pub fn Location.describe(self, original: Str) -> Text {
+  claim if @symbol is :named(function, offset) {
+    result
+      == "{@module.name}!{function.name}+0x{offset.hex(1)}".bytes
+        + wording.inlining_note(function, @module_offset)
+  }
+
   match @symbol {
     :unnamed(why) => "{original} ({@module.name}+0x{@module_offset.hex(1)}: {why.reason})"
     :named(function, offset) => {
@@ -73,9 +80,32 @@ pub fn Location.describe(self, original: Str) -> Text {
       if callees.is_empty() { return text }
 
       text.add(" (")
-      for callee in reverse callees { text.add("{callee.value} inlined in ") }
+      spec opening = text
+      for depth, callee in reverse callees {
+        invariant text == opening.bytes + wording.innermost_first(callees[depth..])
+
+        text.add("{callee.value} inlined in ")
+      }
+
       text.add("{function.name})")
       text
     }
+  }
+}
+
+// Adds what's printed for an address, which was spelled as `original`, to the output.
+pub fn write(
+  catalog: Catalog,
+  modules: SpanMap<Module>,
+  address: u64,
+  original: [u8],
+  edit output: List<u8>,
+) {
+  claim output == old output + wording.for_address(catalog, modules.entries, address, original)
+
+  if locate(catalog, modules, address) is some(location) {
+    output.extend(location.describe(original.utf8() else panic("an address is ASCII")))
+  } else {
+    output.extend(original)
   }
 }

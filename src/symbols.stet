@@ -1,5 +1,6 @@
 // What a symbol table says about one build of one module. Addresses are offsets from its base.
 import ./spans { SpanMap }
+import ./wording
 
 // Hexadecimal digits, in lower case so that ids can be compared.
 pub data Build { id: Text }
@@ -31,6 +32,8 @@ pub fn Function.inlined_at(self, offset: u64) -> List<Callee> {
   claim if @inline_levels.get(result.size) is some(deeper) {
     every call in deeper.entries { not call.span.has(offset) }
   }
+
+  claim result == wording.callees_at(@inline_levels, offset)
 
   var callees = List<Callee>()
   for level in @inline_levels {

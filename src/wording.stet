@@ -1,0 +1,92 @@
+// What should be printed, worked out the slow and plain way. Only claims use this.
+import ./catalog { Catalog }
+import ./spans { Entry, SpanMap }
+import ./symbols { Callee, Function, Module }
+
+pub spec fn covering<T: Copy>(entries: [Entry<T>], address: u64) -> Entry<T>? {
+  entries.first_where(entry => entry.span.first <= address <= entry.span.last)
+}
+
+// The inlined functions that the offset is in, from the outermost in.
+pub spec fn callees_at(levels: [SpanMap<Callee>], offset: u64) -> [Callee] {
+  claim result.size <= levels.size
+
+  deepest = levels.last() else return []
+  callers = callees_at(levels[..levels.size - 1], offset)
+  call = covering(deepest.entries, offset) else return callers
+  if callers.size == levels.size - 1 { callers + [call.value] } else { callers }
+}
+
+pub spec fn innermost_first(callees: [Callee]) -> [u8] {
+  outermost = callees.first() else return []
+  innermost_first(callees[1..]) + "{outermost.value} inlined in "
+}
+
+pub spec fn inlining_note(function: Function, offset: u64) -> [u8] {
+  callees = callees_at(function.inline_levels, offset)
+  if callees.is_empty() { return [] }
+  " (".bytes + innermost_first(callees) + "{function.name})"
+}
+
+// What an address becomes, if it was spelled as `original` and its context has these modules.
+pub spec fn for_address(
+  catalog: Catalog,
+  modules: [Entry<Module>],
+  address: u64,
+  original: [u8],
+) -> [u8] {
+  module = covering(modules, address) else return original
+  name = module.value.name
+  from_base: u64 = address - module.span.first
+  unnamed = original + " ({name}+0x{from_base.hex(1)}: "
+  symbols = catalog.tables.get(module.value) else {
+    has_other_build = any other, _ in catalog.tables { other.name == name }
+    return unnamed + if has_other_build { "symbols are for another build)" } else { "no symbols)" }
+  }
+
+  function =
+    covering(symbols.functions.entries, from_base) else return unnamed + "not in a function)"
+  offset: u64 = from_base - function.span.first
+  "{name}!{function.value.name}+0x{offset.hex(1)}".bytes + inlining_note(function.value, from_base)
+}
+
+// Someone who reads the name of a function and the digits after it gets the address back.
+pub proof fn printed_offset_adds_up(
+  catalog: Catalog,
+  modules: SpanMap<Module>,
+  module: Entry<Module>,
+  function: Entry<Function>,
+  address: u64,
+  original: [u8],
+) {
+  require modules.entries.has(module), module.span.first <= address <= module.span.last
+  require catalog.tables.get(module.value) is some(symbols)
+    and symbols.functions.entries.has(function)
+  require function.span.first <= address - module.span.first <= function.span.last
+
+  claim for_address(catalog, modules.entries, address, original)
+        .strip_prefix("{module.value.name}!{function.value.name}+0x")
+      is some(rest)
+    and module.span.first + function.span.first + value_of_digits(rest.cut(' ').0, 16) == address
+
+  from_base: u64 = address - module.span.first
+  offset: u64 = from_base - function.span.first
+  heading = "{module.value.name}!{function.value.name}+0x".bytes
+  digits = offset.hex(1).bytes
+  note = inlining_note(function.value, from_base)
+  prove covering(modules.entries, address) == module
+  prove identical(
+    covering(catalog.tables[module.value].functions.entries, from_base),
+    some(function),
+  )
+  prove for_address(catalog, modules.entries, address, original) == heading + digits + note
+  word_reads_back(heading, digits, note)
+}
+
+proof fn word_reads_back(heading: [u8], word: [u8], note: [u8]) {
+  require not word.has(' '), note.is_empty() or note[0] == ' '
+  claim (heading + word + note).strip_prefix(heading) is some(rest) and rest.cut(' ').0 == word
+
+  prove (heading + word + note).strip_prefix(heading) == word + note
+  prove note.is_empty() or (word + note)[word.size] == ' '
+}
