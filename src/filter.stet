@@ -1,15 +1,22 @@
 // Rewrites a console's lines, one after another.
 import ./addresses
 import ./catalog { Catalog }
+import ./history { History }
 import ./machine { Doubt, Machine }
 import ./resolve
 import ./spans { SpanMap }
-import ./stamps { Stamp }
+import ./stamps { Stamp, Stamped }
 import ./symbols { Module }
+import ./wording
 
 pub type Filter { catalog: Catalog, machine: Machine }
 
-pub fn Filter.new(take catalog: Catalog) -> Filter { Filter { catalog, machine: Machine.new() } }
+pub fn Filter.new(take catalog: Catalog) -> Filter {
+  claim identical(result.catalog, catalog)
+  claim every history: History { result.machine.agrees_with(history) }
+
+  Filter { catalog, machine: Machine.new() }
+}
 
 pub fn Filter.has_seen_stamp(self) -> Bool { not @machine.processors.is_empty() }
 
@@ -27,6 +34,40 @@ pub fn Filter.rewrite(edit self, lines: [u8], edit output: List<u8>) {
 }
 
 fn Filter.rewrite_line(edit self, line: [u8], edit output: List<u8>) {
+  claim identical(@catalog, old @catalog)
+
+  // A line with no stamp passes through, and is otherwise the same as one that was lost.
+  claim if stamps.find(line) returns none {
+    output == old output + line and identical(@machine, old @machine)
+  }
+
+  // An uncertain line gets no names. A certain one gets all that its context's modules give.
+  claim if stamps.find(line) returns some(Stamped { stamp, text_start }) {
+    text = line[text_start..]
+    match (old @machine).view_of(stamp) {
+      :uncertain(doubt) => output == old output + line + wording.doubt_note(doubt, stamp, text)
+      :certain(context) => @machine.layouts.get(context) is some(layout)
+        and output
+          == old output
+            + line[..text_start]
+            + wording.for_text(@catalog, layout.modules.entries, text, 0)
+    }
+  }
+
+  // That's the context in which it was really printed, with the modules that it had just then.
+  claim if stamps.find(line) returns some(Stamped { stamp, .. }) {
+    every history: History {
+      if (old @machine).is_told_truth(history, stamp) {
+        @machine.agrees_with(history)
+          and if (old @machine).view_of(stamp) is :certain(context) {
+            history.contexts.get((stamp.cpu, stamp.line)) == context
+              and @machine.layouts.get(context) is some(layout)
+              and history.had_exactly(context, stamp.revision, layout.modules.entries)
+          }
+      }
+    }
+  }
+
   stamped = stamps.find(line) else {
     output.extend(line)
     return
@@ -47,8 +88,14 @@ fn Filter.rewrite_line(edit self, line: [u8], edit output: List<u8>) {
 }
 
 fn name_addresses(catalog: Catalog, modules: SpanMap<Module>, text: [u8], edit output: List<u8>) {
+  claim output == old output + wording.for_text(catalog, modules.entries, text, 0)
+
   var at = 0
   while addresses.find(text, at) is some(address) {
+    invariant 0 <= at <= text.size
+    invariant output + wording.for_text(catalog, modules.entries, text, at)
+      == old output + wording.for_text(catalog, modules.entries, text, 0)
+
     output.extend(text[at..address.start])
     resolve.write(catalog, modules, address.value, text[address.start..address.end], edit output)
     at = address.end

@@ -1,6 +1,9 @@
 // What should be printed, worked out the slow and plain way. Only claims use this.
+import ./addresses
 import ./catalog { Catalog }
+import ./machine { Doubt }
 import ./spans { Entry, SpanMap }
+import ./stamps { Stamp }
 import ./symbols { Callee, Function, Module }
 
 pub spec fn covering<T: Copy>(entries: [Entry<T>], address: u64) -> Entry<T>? {
@@ -48,6 +51,28 @@ pub spec fn for_address(
     covering(symbols.functions.entries, from_base) else return unnamed + "not in a function)"
   offset: u64 = from_base - function.span.first
   "{name}!{function.value.name}+0x{offset.hex(1)}".bytes + inlining_note(function.value, from_base)
+}
+
+// What a certain line's text becomes, from this position on. Only its addresses change.
+pub spec fn for_text(catalog: Catalog, modules: [Entry<Module>], text: [u8], from: Int) -> [u8] {
+  require 0 <= from <= text.size <= 1 << 48
+  decreases text.size - from
+
+  address = addresses.find(text, from) else return text[from..]
+  text[from..address.start]
+    + for_address(catalog, modules, address.value, text[address.start..address.end])
+    + for_text(catalog, modules, text, address.end)
+}
+
+// What's added to the end of an uncertain line.
+pub spec fn doubt_note(doubt: Doubt, stamp: Stamp, text: [u8]) -> [u8] {
+  require text.size <= 1 << 48
+
+  if stamp.announcement is none and addresses.find(text, 0) is none { return [] }
+  match doubt {
+    :unknown_context => " [uncertain: cpu{stamp.cpu}'s context is unknown]"
+    :unknown_modules(context) => " [uncertain: {context}'s modules are unknown]"
+  }
 }
 
 // Someone who reads the name of a function and the digits after it gets the address back.
