@@ -87,3 +87,30 @@ test "lines that ran together get no names, if a stamp has lost its start or its
   for start in 0..="[cpu1 #3 ".size { expect_both_lost(stamp[start..]) }
   for end in "[cpu".size..stamp.size { expect_both_lost(stamp[..end]) }
 }
+
+table Ending | text: Str {
+  lf         | "\n"
+  crlf       | "\r\n"
+  padded     | " \t\n"
+  blank_line | "\n\r\n"
+}
+
+test "lines keep their order and their ends, however they're batched" (
+  lines: List<(Ending, Bool)>,
+) {
+  var filter = Filter.new(catalog_of([net_table, disk_table])), output = List<u8>()
+  var batch = Text(boot), expected = Text(boot)
+  for index, (ending, ends_batch) in lines {
+    stamp = "[cpu1 #{index + 3} r1]"
+    offset = index % 0x80
+    batch.add("{stamp} 0x10{offset.hex(2)}{ending.text}")
+    expected.add("{stamp} disk!seek+0x{offset.hex(1)}{ending.text}")
+    if ends_batch {
+      filter.rewrite(batch, edit output)
+      batch.clear()
+    }
+  }
+
+  filter.rewrite(batch, edit output)
+  expect output.utf8() == expected
+}

@@ -58,6 +58,38 @@ test "a console with no stamps passes through with a warning" with scenarios {
   })
 }
 
+// The start of demo/console.log, and the function that's at 0xc0000110 in web.
+const demo_table = "MODULE Linux x86_64 A11CE5 net.ko\nFUNC 100 80 0 net_poll"
+const demo_boot = """
+  [cpu0 #1 r0 switch web]
+  [cpu0 #2 r1 load net.ko 0xc0000000 0x1000 a11ce5]
+  [cpu1 #1 r0 switch db]
+  [cpu1 #2 r1 load disk.ko 0xc0000000 0x1000 d15c02]
+
+  """
+
+fn after_demo_boot(lines: Str) -> Text? {
+  scenarios.write_file("demo.sym", demo_table)
+  run_command("-s demo.sym", input: demo_boot + lines).stdout.strip_prefix(demo_boot)
+}
+
+test "an address after another processor's damaged stamp gets no name" with scenarios {
+  with_tool(() => {
+    expect after_demo_boot("[cpu0 #3 r1] at 0xc0000110") == "[cpu0 #3 r1] at net.ko!net_poll+0x10"
+    garbled = "[cpu0 #3 r1] fault [cpu1 #3 r] at 0xc0000110\n"
+    expect after_demo_boot(garbled) == garbled
+  })
+}
+
+test "a load doesn't make an uncertain context certain" with scenarios {
+  with_tool(() => {
+    back = "[cpu0 #3 r0 switch web]"
+    load = "[cpu0 #4 r1 load net.ko 0xc0000000 0x1000 a11ce5] 0xc0000110"
+    note = " [uncertain: web's modules are unknown]"
+    expect after_demo_boot("{back}\n{load}\n") == "{back}{note}\n{load}{note}\n"
+  })
+}
+
 fn refusal(message: Str) -> CommandResult {
   CommandResult { exit_code: 2, stderr: "crashnames: {message}\n" }
 }
