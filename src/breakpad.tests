@@ -98,3 +98,42 @@ expect problem_in("INLINE 0 5 0 2 0 2") == :unknown_origin
 expect problem_in("INLINE 9999999999 5 0 0 0 2") == :no_caller
 expect problem_in("FUN 10 8 0 name") == :unknown_record
 expect problem_in([0xff]) == :not_utf8
+
+type Small = u8 where it < 12
+data Range { start: Small, size: Small }
+
+fn Range.has(self, offset: u64) -> Bool { @start <= offset < u64(@start) + @size }
+
+// Returns the position of the range that owns the offset. It walks up from 0, and whenever no range
+// is under way, the first one that's listed as starting there takes over.
+fn owner(ranges: [Range], offset: u64) -> Int? {
+  var current: Int? = none
+  for at in 0..=offset {
+    if current is some(index) and ranges[index].has(at) { continue }
+    current = ranges.find_where(range => range.start == at and range.size > 0)
+  }
+
+  current
+}
+
+test "each offset belongs to the function or call that a plain walk finds" (ranges: List<Range>) {
+  var functions = "", calls = "FUNC 0 40 0 caller\n"
+  for index, range in ranges {
+    extent = "{range.start.hex(1)} {range.size.hex(1)}"
+    functions.add("FUNC {extent} 0 f{index}\n")
+    calls.add("INLINE_ORIGIN {index + 10} f{index}\nINLINE 0 5 0 {index + 10} {extent}\n")
+  }
+
+  for offset in u64(0)..24 {
+    expected = owner(ranges, offset).map(index => "f{index}")
+    expect name_at(functions, offset) == expected
+    expect inlined_at(calls, offset).first() == expected
+  }
+}
+
+test "an inlined call that overlaps another keeps its other ranges" {
+  records = "FUNC 0 40 0 f\nINLINE 0 5 0 0 10 8\nINLINE 0 7 0 7 14 8 30 4"
+  expect inlined_at(records, 0x14) == ["outer"]
+  expect inlined_at(records, 0x18).is_empty()
+  expect inlined_at(records, 0x30) == ["other"]
+}
