@@ -92,7 +92,6 @@ fn name_addresses(catalog: Catalog, modules: SpanMap<Module>, text: [u8], edit o
 
   var at = 0
   while addresses.find(text, at) is some(address) {
-    invariant 0 <= at <= text.size
     invariant output + wording.for_text(catalog, modules.entries, text, at)
       == old output + wording.for_text(catalog, modules.entries, text, 0)
 

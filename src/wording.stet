@@ -99,11 +99,8 @@ pub proof fn printed_offset_adds_up(
   heading = "{module.value.name}!{function.value.name}+0x".bytes
   digits = offset.hex(1).bytes
   note = inlining_note(function.value, from_base)
-  prove covering(modules.entries, address) == module
-  prove identical(
-    covering(catalog.tables[module.value].functions.entries, from_base),
-    some(function),
-  )
+
+  // The digits run to the end of the text, or to the space that starts the note.
   prove for_address(catalog, modules.entries, address, original) == heading + digits + note
   word_reads_back(heading, digits, note)
 }
@@ -111,7 +108,4 @@ pub proof fn printed_offset_adds_up(
 proof fn word_reads_back(heading: [u8], word: [u8], note: [u8]) {
   require not word.has(' '), note.is_empty() or note[0] == ' '
   claim (heading + word + note).strip_prefix(heading) is some(rest) and rest.cut(' ').0 == word
-
-  prove (heading + word + note).strip_prefix(heading) == word + note
-  prove note.is_empty() or (word + note)[word.size] == ' '
 }
