@@ -9,6 +9,8 @@
 - **Which context does a lost line affect?** A processor that loses a line is in an unknown context
   until it announces a switch. A context that loses a load or an unload is uncertain, on every
   processor, until it announces a reset and its modules. Nothing else is affected.
+- **Can ordinary text look like a damaged stamp?** It's assumed not to. Text such as `[cpu1 #3]` or
+  `[cpu1 r8]` makes its line count as lost, since no name is safer than a wrong one.
 - **Does a guest see the hypervisor's own modules?** No. The hypervisor is a context like any other.
 
 ## Rules that must always hold

@@ -34,7 +34,8 @@ started. An announcement goes inside the stamp, whose revision is then the one a
 | `[cpu0 #4 r3 reset]` | Its context has no modules, apart from the loads that follow. |
 
 An address is a word after the stamp that's `0x` and hex digits, or exactly 16 hex digits. One that's
-in none of the context's modules is left as it is, and so is a line with no stamp.
+in none of the context's modules is left as it is, and so is a line with no stamp, a damaged stamp or
+two stamps.
 
 **Lost lines** show as a jump in a counter.
 - If a processor's line number jumps, its context is unknown until its next `switch`.
@@ -54,24 +55,42 @@ module's name, and the build id from its `MODULE` or `INFO CODE_ID` line. Number
     INLINE DEPTH LINE FILE ORIGIN START SIZE [START SIZE]...
 
 ## What's proved, and what's tested
-Proved, about stamps and tables once they've been parsed:
-- If the stamps that arrive tell the truth, then whichever lines were lost, a line that's treated as
-  certain gets its true context, and exactly the modules that it had at that moment. This covers one
-  run of the hypervisor.
-- A line changes nothing for other processors or contexts, unless it shows a restart.
-- An address is resolved to the one module that contains it, if there is one. It gets a function
-  exactly when the table that's filed for that module has one that covers it, and that table has the
-  module's name and build. The base, the function's start and the offset add up to the address.
-- Each inlined function that's found covers the address, and they go as deep as the table does.
+The proofs start from parsed stamps and tables and the addresses that were found, and end at the
+bytes of each rewritten line. These are proved:
+- If the stamps that arrive tell the truth, then whichever lines were lost, a line's names come from
+  its true context, and from exactly the modules that it had at that moment. That still holds after a
+  restart, if the first stamp to arrive has a line number that repeats or goes back for its
+  processor. Otherwise, names may be wrong until such a stamp arrives.
+- A line is uncertain just when the rules above and in NOTES.md say so. It then gets no names, and
+  gets its note if it has an address or an announcement.
+- An uncertain context stays uncertain until its own reset or a restart, and a processor's context
+  stays unknown until its next switch, whatever the other stamps say.
+- A line changes nothing for other processors or contexts, unless it shows a restart. Then nothing
+  from before it is kept.
+- On a certain line, an address is printed as a function exactly when one of the context's modules
+  contains it, and the table for that module's name and build has a function that covers it. The
+  base, the function's start and the digits that are printed add up to the number that was replaced.
+- Each inlined function that's printed covers the address, and they go as deep as the table does,
+  with the innermost first.
+- Only a line's addresses change, apart from that note. If no stamp is found, nothing does.
+- A parsed table is filed under each id of its build, or refused if it differs from one that's there.
 - No index or sum in this program's own code can fail.
 
 Only tested:
-- Parsing stamps, addresses and tables, and that every table that's given is filed.
-- Printing: that each line is resolved against the context that was found for it, that the result is
-  written out correctly, and that all other bytes pass through.
-- That a line is only uncertain when it has to be by the rules above, and recovers as they say. A
-  simulated hypervisor that loses lines at random checks the exact output.
-- Restarts, live pipes, exit codes and large inputs. A million lines against a table of 200,000
-  functions take about 1.5 seconds.
+- Finding and parsing a line's stamp, and noticing a damaged one. Lines that ran together are tried
+  with each byte of a stamp lost, changed or added, and with its start or its end cut off. If too
+  little of the second stamp is left to recognize (see NOTES.md), they look like one line, and an
+  address can get a name from the first line's context.
+- That every address in a line is found, and that each is a whole word.
+- Parsing tables, leaving out their overlaps, and reading every table that's given.
+- Splitting the input into lines, keeping their ends and their order, and writing them out.
+- Live pipes, exit codes and large inputs. A million lines against a table of 200,000 functions take
+  1.5 to 3 seconds, depending on the machine.
+
+A simulated hypervisor that loses lines, runs damaged ones together and restarts also checks the
+exact output, and a plain model checks counters that go back, repeat and jump.
+
+Two things are checked at run time, and would stop the program: that an address is ASCII, and that a
+table that's found in a folder is inside it.
 
 The tests' tables are written by hand or by a script. None came from `dump_syms` itself.
