@@ -92,6 +92,10 @@ expect problem_in("FUNC 0x10 8 0 name") == :bad_function
 expect problem_in("FUNC ffffffffffffff00 101 0 past_the_top") == :bad_function
 expect problem_in("INLINE_ORIGIN 2") == :bad_origin
 expect problem_in("INLINE_ORIGIN 0 again") == :bad_origin
+expect problem_in("INLINE_ORIGIN x name") == :bad_origin
+expect problem_in("INLINE x 5 0 0 0 2") == :bad_inline
+expect problem_in("INLINE 0 5 0 x 0 2") == :bad_inline
+expect problem_in("INLINE 0 5 0 0 ffffffffffffff00 101") == :bad_inline
 expect problem_in("INLINE 0 5 0 0") == :bad_inline
 expect problem_in("INLINE 0 5 0 0 0 2 4") == :bad_inline
 expect problem_in("INLINE 0 5 0 2 0 2") == :unknown_origin
