@@ -127,3 +127,14 @@ test "a reader that goes away ends the tool with 141" with scenarios {
     expect process.wait_for_exit(1m) == 141
   })
 }
+
+test "Ctrl-C on a hung console prints its unfinished line" with scenarios {
+  with_tool(() => {
+    process = start_command("-s store")
+    process.type_text(boot + "[cpu0 #4 r2] panic at 0x1010")
+    expect becomes_true(1s, () => process.stdout() == boot)
+    process.signal(:int)
+    expect process.wait_for_exit(1s) == 130
+    expect process.stdout() == boot + "[cpu0 #4 r2] panic at net!poll+0x0"
+  })
+}
