@@ -1,4 +1,5 @@
 // These tests run the real main on a simulated machine.
+import unix
 import server/scenarios { CommandResult, becomes_true, run_command, start_command }
 import ./samples { disk_table, net_table }
 
@@ -136,5 +137,20 @@ test "Ctrl-C on a hung console prints its unfinished line" with scenarios {
     process.signal(:int)
     expect process.wait_for_exit(1s) == 130
     expect process.stdout() == boot + "[cpu0 #4 r2] panic at net!poll+0x0"
+  })
+}
+
+test "wherever and however a live console ends, all that arrived is printed" with scenarios {
+  signal: unix.SignalKind? = each(none, :int, :term, :hup)
+  with_tool(() => {
+    for size in boot.size..=console.size {
+      process = start_command("-s store")
+      process.type_text(console[..size])
+      expect becomes_true(1s, () => process.stdout().starts_with(boot))
+      if signal is some(kind) { process.signal(kind) } else { process.close_input() }
+      expect process.wait_for_exit(1s) == Int(signal?.exit_code() else 0)
+      expect process.stdout() == run_command("-s store", input: console[..size]).stdout
+      expect process.stderr() == ""
+    }
   })
 }
