@@ -37,6 +37,7 @@
 - A damaged stamp is a `[cpu` that isn't closed, a `]` after two of the labels `cpu`, `#` and `r` in
   that order, or a `]` with no `[` that ends a revision or an announcement. A label has no letter
   next to it. So `[cpu1]`, `[cpufreq]`, `[r1, #4]` and a lone `]` are ordinary text.
+- A last line with no newline is read as it stands, even if it was cut in the middle of an address.
 - Text before the stamp, such as a logger's time, is allowed and is left alone.
 - An uncertain line is only marked if it has an address or an announcement.
 - Any number that looks like an address and falls in a module is named, even if it's really data.

@@ -17,7 +17,8 @@ The first example prints these lines, among others:
     [cpu1 #10 r5] fault at 0xc0000110 (disk.ko+0x110: symbols are for another build)
     [cpu0 #7 r1] rip=hv!handle_exit+0x34 (vmread inlined in decode_exit inlined in handle_exit)
 
-Each line is printed as soon as it ends, so it can follow a live console. It exits with 2 for a wrong
+Each line is printed as soon as it ends, so it can follow a live console. An unfinished last line is
+printed when the input ends or fails, or at Ctrl-C, SIGTERM or SIGHUP. It exits with 2 for a wrong
 option or input that can't be read, and with 3 if its output can't be written.
 
 ## The console
@@ -84,8 +85,8 @@ Only tested:
 - That every address in a line is found, and that each is a whole word.
 - Parsing tables, leaving out their overlaps, and reading every table that's given.
 - Splitting the input into lines, keeping their ends and their order, and writing them out.
-- Live pipes, exit codes and large inputs. A million lines against a table of 200,000 functions take
-  1.5 to 3 seconds, depending on the machine.
+- Live pipes, signals, exit codes and large inputs. A million lines against a table of 200,000
+  functions take 1.5 to 3 seconds, depending on the machine.
 
 A simulated hypervisor that loses lines, runs damaged ones together and restarts also checks the
 exact output, and a plain model checks counters that go back, repeat and jump.

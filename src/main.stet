@@ -3,6 +3,7 @@ must only panic explicitly
 
 import cli
 import io
+import sockets
 import system
 import ./breakpad
 import ./catalog { Catalog }
@@ -18,7 +19,7 @@ type SymbolPaths = List<cli.File> where it.size > 0, "is needed at least once"
 
 Options is cli.Cli { symbols as "-s --symbols PATH", log as "LOG" }
 
-type Failure = bad_input(Text) | output_lost(Text)
+type Failure = bad_input(Text) | output_lost(Text) | reader_left
 
 fn add_table(edit catalog: Catalog, path: Path) {
   parsed = breakpad.parse(io.read(path)) catch breakpad.BadTable(bad) {
@@ -79,25 +80,40 @@ fn wait_for_lines(edit reader: io.Reader) -> Int {
 
 // Writes each line before it waits for more, since the console may be live and about to hang.
 fn filter_console(edit filter: Filter, log: Path?) {
-  var reader = io.reader_or_stdin(log), output = List<u8>()
+  var reader = io.reader_or_stdin(log)
   loop {
-    size = wait_for_lines(edit reader)
+    size = wait_for_lines(edit reader) catch e {
+      // An unfinished line may be the hypervisor's last words.
+      write_lines(edit filter, reader.buffered())
+      fail e
+    }
+
     if size == 0 { return }
-    output.clear()
-    filter.rewrite(reader.buffered()[..size], edit output)
-    write_output(output)
+    write_lines(edit filter, reader.buffered()[..size])
     reader.skip(size)
   }
 }
 
-fn write_output(output: [u8]) {
-  io.with_stdout(add => add(output)) catch e { fail Failure.output_lost("{e}") }
+fn write_lines(edit filter: Filter, lines: [u8]) {
+  var output = List<u8>()
+  filter.rewrite(lines, edit output)
+  io.with_stdout(add => add(output)) catch e {
+    if e.reason is :closed { fail Failure.reader_left }
+    fail Failure.output_lost("{e}")
+  }
 }
 
 fn run(options: Options) {
   var filter = Filter.new(read_catalog(options.symbols))
-  filter_console(edit filter, options.log?.path())
-  if not filter.has_seen_stamp() { warn("no line has a stamp, such as [cpu0 #1 r0]") }
+  (_, received) = sockets.until_signal([:int, :term, :hup], 1s, () => {
+    filter_console(edit filter, options.log?.path()) catch io.Error { reason: :canceled, .. } {}
+  })
+
+  if received is some(signal) {
+    Signals.exit_with_signal(signal)
+  } else if not filter.has_seen_stamp() {
+    warn("no line has a stamp, such as [cpu0 #1 r0]")
+  }
 }
 
 fn warn(message: Str) { Log.line("crashnames: {system.unquoted_line(message)}") }
@@ -113,6 +129,7 @@ fn main() -> u8 {
       io.Error(e) => report(2, "{e}")
       Failure(:bad_input(message)) => report(2, message)
       Failure(:output_lost(message)) => report(3, "the output is incomplete: {message}")
+      Failure(:reader_left) => 141  // It ends quietly, as other filters do before `| head`.
     }
   }
 

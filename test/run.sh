@@ -16,3 +16,8 @@ if [ -w /dev/full ]; then
   [ "$code" = 3 ]
   grep -q 'the output is incomplete' err
 fi
+
+# A reader that leaves ends the program quietly, even if its input is endless.
+yes 2> /dev/null | { "$PROGRAM" -s net.sym 2> err || echo $? > code; } | head -n 1 > out
+[ "$(cat code)" = 141 ]
+[ ! -s err ]
