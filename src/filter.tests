@@ -114,3 +114,9 @@ test "lines keep their order and their ends, however they're batched" (
   filter.rewrite(batch, edit output)
   expect output.utf8() == expected
 }
+
+test "an assertion with nested brackets costs no names" {
+  assertion = "[cpu0 #3 r1] ASSERT(vmcs[cpu_map[i]]) at"
+  expect after_boot("{assertion} 0x1010\n[cpu0 #4 r1] 0x1041")
+    == "{assertion} net!poll+0x0\n[cpu0 #4 r1] net!send+0x1"
+}
