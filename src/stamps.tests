@@ -18,6 +18,30 @@ test "ordinary text isn't taken for a damaged stamp" {
   expect find("{text} [cpu2 #17 r3]")?.text_start == text.size + 14
 }
 
+// Each is like the start or the end of a stamp, or has a bracket of its own.
+table Word | text: Str {
+  cpu      | "cpu1"
+  cpu_map  | "cpu_map"
+  register | " + r1"
+  variable | " + addr1"
+  reset    | " reset"
+  switch   | " switch a"
+  color    | "\u{1b}[1m"
+}
+
+test "text whose brackets all match is ordinary, however they nest" (parts: List<(Word, Bool)>) {
+  var text = "", depth = 0
+  for (word, closes) in parts {
+    is_closing = closes and depth > 0
+    text.add(word.text + if is_closing { "]" } else { "[" })
+    depth += if is_closing { -1 } else { 1 }
+  }
+
+  text.add("]".repeat(depth))
+  expect find("[cpu2 #17 r3] {text} 0x1000")?.text_start == 13
+  expect find("{text} [cpu2 #17 r3] 0x1000")?.text_start == text.size + 14
+}
+
 test "a damaged stamp before or after a whole one leaves the line with none" {
   damaged = each(
     "[cpu1 #3 r]",
