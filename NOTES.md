@@ -36,7 +36,8 @@
   noticed.
 - A damaged stamp is a `[cpu` that isn't closed, a `]` after two of the labels `cpu`, `#` and `r` in
   that order, or a `]` with no `[` that ends a revision or an announcement. A label has no letter
-  next to it. So `[cpu1]`, `[cpufreq]`, `[r1, #4]` and a lone `]` are ordinary text.
+  next to it. Brackets nest, and a color code opens none. So `[cpu1]`, `[cpufreq]`, `[r1, #4]`,
+  `vmcs[cpu_map[i]]` and a lone `]` are ordinary text.
 - A last line with no newline is read as it stands, even if it was cut in the middle of an address.
 - Text before the stamp, such as a logger's time, is allowed and is left alone.
 - An uncertain line is only marked if it has an address or an announcement.

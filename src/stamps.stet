@@ -97,37 +97,50 @@ fn ends_like_stamp(piece: [u8]) -> Bool {
   false
 }
 
-// Tells what's left of a damaged stamp from ordinary text, such as `[cpu1]`. A piece runs from one
-// bracket to the next. It's opened if it comes after a `[`, and closed if a `]` comes after it.
-fn is_remnant(piece: [u8], is_opened: Bool, is_closed: Bool) -> Bool {
-  if is_closed {
-    return has_two_labels(piece) or (not is_opened and ends_like_stamp(piece))
-  }
-
-  is_opened and not piece.is_empty() and has_label_at(piece, "cpu", 0)
-}
+fn starts_like_stamp(piece: [u8]) -> Bool { not piece.is_empty() and has_label_at(piece, "cpu", 0) }
 
 const brackets = ascii_set("[]")
+const escape: u8 = 0x1b
 
-// Finds the line's stamp, which may come after a logger's prefix. A line with two has none, even if
-// one is damaged: two lines ran together there, and nothing says which processor printed which
-// part.
-pub fn find(line: [u8]) -> Stamped? {
-  var found: Stamped? = none, start = 0
-  while start < line.size {
-    end = start + line[start..].find_in_or_end(brackets)
-    piece = line[start..end]
-    is_opened = line.get(start - 1) == '['
-    is_closed = line.get(end) == ']'
-    if is_opened and is_closed and piece.starts_with("cpu") and parse(piece) is some(stamp) {
-      if found is not none { return none }
-      found = Stamped { stamp, text_start: end + 1 }
-    } else if is_remnant(piece, is_opened, is_closed) {
-      return none
+// Tells what's left of another stamp from ordinary text, such as `[cpu1]` or `vmcs[cpu_map[i]]`. A
+// piece runs from one bracket to the next.
+fn has_remnant(text: [u8]) -> Bool {
+  var unclosed = List<[u8]>()  // The piece after each `[` that's still open.
+  var start = 0
+  while start < text.size {
+    end = start + text[start..].find_in_or_end(brackets)
+    piece = text[start..end]
+    is_color_code = text.get(start - 2) == escape and not starts_like_stamp(piece)
+    if text.get(start - 1) == '[' and not is_color_code { unclosed.push(piece) }
+    if text.get(end) == ']' {
+      if has_two_labels(piece) { return true }
+      match unclosed.pop() {
+        some(first_piece) => if has_two_labels(first_piece) { return true }
+        none => if ends_like_stamp(piece) { return true }
+      }
     }
 
     start = end + 1
   }
 
-  found
+  unclosed.any(piece => starts_like_stamp(piece))
+}
+
+// Finds the line's stamp, which may come after a logger's prefix. A line with two has none, even if
+// one is damaged: two lines ran together there, and nothing says which processor printed which
+// part.
+pub fn find(line: [u8]) -> Stamped? {
+  var from = 0
+  while line[from..].find_bytes("[cpu") is some(distance) {
+    open = from + distance
+    close = open + 1 + line[open + 1..].find_in_or_end(brackets)
+    if line.get(close) == ']' and parse(line[open + 1..close]) is some(stamp) {
+      if has_remnant(line[..open]) or has_remnant(line[close + 1..]) { return none }
+      return Stamped { stamp, text_start: close + 1 }
+    }
+
+    from = close
+  }
+
+  none
 }

@@ -54,6 +54,10 @@ test "a damaged stamp before or after a whole one leaves the line with none" {
     "cpu1 #3 r1]",
     "r1]",
     "switch a]",
+    "[cpu1 #3 [x] r1]",
+    "[cpu1 [x]",
+    "\u{1b}[cpu1",
+    "\u{1b}[0m r1]",
   )
   expect find("{damaged}[cpu2 #17 r3] hello") is none
   expect find("[cpu2 #17 r3] fault {damaged} at 0x1000") is none
