@@ -120,3 +120,8 @@ test "an assertion with nested brackets costs no names" {
   expect after_boot("{assertion} 0x1010\n[cpu0 #4 r1] 0x1041")
     == "{assertion} net!poll+0x0\n[cpu0 #4 r1] net!send+0x1"
 }
+
+test "an address after the last two bytes of another processor's stamp gets no name" {
+  garbled = "[cpu0 #3 r1] fault 1] at 0x1010"
+  expect after_boot(garbled) == garbled
+}
