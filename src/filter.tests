@@ -88,6 +88,19 @@ test "lines that ran together get no names, if a stamp has lost its start or its
   for end in "[cpu".size..stamp.size { expect_both_lost(stamp[..end]) }
 }
 
+test "a burst of lost bytes gives no names, if it leaves any of the next line's stamp" {
+  stamp = each(next_stamps).bytes
+  text = " \u{1b}[31mfault\u{1b}[0m (at 0x1010)".bytes
+  for end in 0..=text.size {
+    for start in 0..stamp.size {
+      for next_text in ["", " at 0x1010"] {
+        console = concat([boot, "[cpu0 #3 r1]", text[..end], stamp[start..], next_text])
+        expect rewritten(console).utf8() == console.utf8()
+      }
+    }
+  }
+}
+
 table Ending | text: Str {
   lf         | "\n"
   crlf       | "\r\n"
