@@ -9,8 +9,9 @@
 - **Which context does a lost line affect?** A processor that loses a line is in an unknown context
   until it announces a switch. A context that loses a load or an unload is uncertain, on every
   processor, until it announces a reset and its modules. Nothing else is affected.
-- **Can ordinary text look like a damaged stamp?** It's assumed not to. Text such as `[cpu1 #3]` or
-  `[cpu1 r8]` makes its line count as lost, since no name is safer than a wrong one.
+- **Can ordinary text look like a damaged stamp?** It's assumed not to. Text such as `[cpu1 #3]`,
+  `[cpu1 r8]` or the last line of a list, `0x10, 0x20]`, makes its line count as lost, since no name
+  is safer than a wrong one.
 - **Does a guest see the hypervisor's own modules?** No. The hypervisor is a context like any other.
 
 ## Rules that must always hold
@@ -35,9 +36,10 @@
   counts as lost, even if it also has a whole stamp. Damage that leaves a line looking whole isn't
   noticed.
 - A damaged stamp is a `[cpu` that isn't closed, a `]` after two of the labels `cpu`, `#` and `r` in
-  that order, or a `]` with no `[` that ends a revision or an announcement. A label has no letter
-  next to it. Brackets nest, and a color code opens none. So `[cpu1]`, `[cpufreq]`, `[r1, #4]`,
-  `vmcs[cpu_map[i]]` and a lone `]` are ordinary text.
+  that order, or a `]` with no `[` that ends a revision or an announcement. After the stamp of a
+  line that has an address, any `]` with no `[` is one, unless it ends an interval such as `(1, 2]`.
+  A label has no letter next to it, brackets nest, and a color code opens none. So `[cpu1]`,
+  `[cpufreq]`, `[r1, #4]` and `vmcs[cpu_map[i]]` are ordinary text.
 - A last line with no newline is read as it stands, even if it was cut in the middle of an address.
 - Text before the stamp, such as a logger's time, is allowed and is left alone.
 - An uncertain line is only marked if it has an address or an announcement.

@@ -2,6 +2,7 @@
 //
 // An announcement goes inside the brackets, so one that was cut short is never taken for a whole
 // one. A line whose stamp is damaged has no stamp, and the counters then show it as lost.
+import ./addresses
 import ./spans { Span }
 import ./symbols { Build, Module }
 
@@ -99,31 +100,55 @@ fn ends_like_stamp(piece: [u8]) -> Bool {
 
 fn starts_like_stamp(piece: [u8]) -> Bool { not piece.is_empty() and has_label_at(piece, "cpu", 0) }
 
+// It's all of an interval such as `(0x1000, 0x2000]`, but for the `]`.
+fn ends_like_interval(piece: [u8]) -> Bool {
+  (_, some(bounds)) = piece.cut_last('(') else return false
+  bounds.has(',') and not bounds.has(')')
+}
+
+type Brackets =
+  | ordinary
+  | stray    // A `]` closes nothing, so it may be all that's left of a stamp.
+  | remnant  // Enough of a stamp is left to recognize.
+
 const brackets = ascii_set("[]")
 const escape: u8 = 0x1b
 
 // Tells what's left of another stamp from ordinary text, such as `[cpu1]` or `vmcs[cpu_map[i]]`. A
 // piece runs from one bracket to the next.
-fn has_remnant(text: [u8]) -> Bool {
+fn judge_brackets(text: [u8]) -> Brackets {
   var unclosed = List<[u8]>()  // The piece after each `[` that's still open.
-  var start = 0
+  var start = 0, verdict = Brackets.ordinary
   while start < text.size {
     end = start + text[start..].find_in_or_end(brackets)
     piece = text[start..end]
     is_color_code = text.get(start - 2) == escape and not starts_like_stamp(piece)
     if text.get(start - 1) == '[' and not is_color_code { unclosed.push(piece) }
     if text.get(end) == ']' {
-      if has_two_labels(piece) { return true }
-      match unclosed.pop() {
-        some(first_piece) => if has_two_labels(first_piece) { return true }
-        none => if ends_like_stamp(piece) { return true }
+      if has_two_labels(piece) { return :remnant }
+      if unclosed.pop() is some(first_piece) {
+        if has_two_labels(first_piece) { return :remnant }
+      } else {
+        if ends_like_stamp(piece) { return :remnant }
+        if not ends_like_interval(piece) { verdict = :stray }
       }
     }
 
     start = end + 1
   }
 
-  unclosed.any(piece => starts_like_stamp(piece))
+  if unclosed.any(piece => starts_like_stamp(piece)) { :remnant } else { verdict }
+}
+
+// A stray `]` may just end a list that took several lines, so it only counts where it could cause a
+// wrong name.
+fn has_run_together(prefix: [u8], text: [u8]) -> Bool {
+  if judge_brackets(prefix) == :remnant { return true }
+  match judge_brackets(text) {
+    :ordinary => false
+    :stray => addresses.find(text, 0) is not none
+    :remnant => true
+  }
 }
 
 // Finds the line's stamp, which may come after a logger's prefix. A line with two has none, even if
@@ -135,7 +160,7 @@ pub fn find(line: [u8]) -> Stamped? {
     open = from + distance
     close = open + 1 + line[open + 1..].find_in_or_end(brackets)
     if line.get(close) == ']' and parse(line[open + 1..close]) is some(stamp) {
-      if has_remnant(line[..open]) or has_remnant(line[close + 1..]) { return none }
+      if has_run_together(line[..open], line[close + 1..]) { return none }
       return Stamped { stamp, text_start: close + 1 }
     }
 

@@ -5,13 +5,21 @@ test "a stamp may follow a prefix, and other brackets aren't stamps" {
   expect find("[12:00:01] [cpu2 #17 r3] [cpu1] is up")?.text_start == 24
 }
 
+test "a bracket that closes nothing only counts after the stamp, in a line with an address" {
+  expect find("[cpu2 #17 r3] {each("0x1000, 0x2000]", "] 0x1000")}") is none
+  expect find("0x7f00 log.cc:12] [cpu2 #17 r3] 0x1000")?.text_start == 31
+}
+
 test "ordinary text isn't taken for a damaged stamp" {
   text = each(
     "[cpu1] [cpu 1] [cpu0-3] [cpu1 is up] [cpu1 #GP] [cpu1 cr3=0x1000] [vcpu1 #14]",
     "[<ffffffff81000010>] poll [cpufreq_ondemand] [#1] [cpuid",
     "ldr r0, [r1, #4]; mov rax, [rbx + r8]",
     "cpu1 frame #3 r8=0x10",
-    "[0x1000, 0x2000) (0x1000, 0x2000] ], []",
+    "[0x1000, 0x2000) (0x1000, 0x2000] []",
+    "(0x1000, 0x2000]",
+    "], []",
+    "4, 5, 6]",
     "\u{1b}[31mcpu1 #3 r8\u{1b}[0m",
   )
   expect find("[cpu2 #17 r3] {text}")?.text_start == 13
