@@ -141,3 +141,9 @@ test "an inlined call that overlaps another keeps its other ranges" {
   expect inlined_at(records, 0x18).is_empty()
   expect inlined_at(records, 0x30) == ["other"]
 }
+
+test "an inlined call that's left out takes its own calls with it" {
+  records = "FUNC 0 40 0 f\nINLINE 0 5 0 7 8 10\nINLINE 0 6 0 0 10 10\nINLINE 1 7 0 1 10 2"
+  expect inlined_at(records, 0x10) == ["other"]
+  expect parse(header + origins + records).overlap_count == 2
+}
