@@ -147,3 +147,48 @@ test "an inlined call that's left out takes its own calls with it" {
   expect inlined_at(records, 0x10) == ["other"]
   expect parse(header + origins + records).overlap_count == 2
 }
+
+data Call { caller: Int?, depth: Int, span: Span }
+
+// Each call goes in the function or in an earlier call, and lies within its caller.
+fn call_tree(choices: [(Small, Range)]) -> List<Call> {
+  var calls = List<Call>()
+  for (choice, range) in choices {
+    index = Int(choice) % (calls.size + 1)
+    caller = calls.get(index)
+    room = caller?.span else Span { first: 0, last: 23 }
+    first = room.first + u64(range.start) % (room.last - room.first + 1)
+    calls.push(Call {
+      caller: caller.map(_ => index),
+      depth: (caller?.depth else -1) + 1,
+      span: Span { first, last: min(first + range.size, room.last) },
+    })
+  }
+
+  calls
+}
+
+// Neither it nor any of its callers overlaps another call of the same depth.
+fn is_undisputed(calls: [Call], index: Int) -> Bool {
+  call = calls[index]
+  calls.count(other => other.depth == call.depth and other.span.overlaps(call.span)) == 1
+    and if call.caller is some(caller) { is_undisputed(calls, caller) } else { true }
+}
+
+test "an inlined call is only ever listed under its own caller" (choices: List<(Small, Range)>) {
+  calls = call_tree(choices)
+  var records = "FUNC 0 40 0 f\n"
+  for index, call in calls {
+    extent = "{call.span.first.hex(1)} {(call.span.last - call.span.first + 1).hex(1)}"
+    id = index + 10
+    records.add("INLINE_ORIGIN {id} {index}\nINLINE {call.depth} 5 0 {id} {extent}\n")
+  }
+
+  for offset in u64(0)..24 {
+    listed = inlined_at(records, offset).filter_map(name => name.to_int())
+    for depth, index in listed { expect calls[index].caller == listed.get(depth - 1) }
+    for index, call in calls {
+      if call.span.has(offset) and is_undisputed(calls, index) { expect listed.has(index) }
+    }
+  }
+}
