@@ -49,8 +49,9 @@
   hex, in either case, and has to match in full.
 - `PUBLIC` symbols have no size, so they give no names. Source files and lines aren't printed.
 - If two functions overlap, or two inlined calls at one depth, the one that starts first is kept, or
-  else the one that's listed first. The other is left out whole, with a warning. Each range of an
-  `INLINE` record counts as a call of its own.
+  else the one that's listed first. The other is left out whole, with a warning. So is any call
+  one deeper that overlaps a call that's left out, unless that only repeats part of a kept one. Each
+  range of an `INLINE` record counts as a call of its own.
 - A table that's malformed, two different tables for one build of a module, or a folder with no
   tables stops the run before it prints anything.
 - If no line had a stamp, there's a warning at the end.

@@ -132,15 +132,55 @@ fn without_overlaps<T>(take entries: List<Entry<T>>, edit overlap_count: Int) ->
   map
 }
 
+// Says whether the span overlaps any of these, which are in order and apart.
+fn overlaps_any(spans: [Span], span: Span) -> Bool {
+  spans.get(spans.partition_point(other => other.last < span.first)) is some(next)
+    and next.overlaps(span)
+}
+
+// Returns the addresses of the calls that were left out, in order and apart. A call that only
+// repeats part of a kept one doesn't count.
+fn left_out(calls: [Entry<Callee>], kept: SpanMap<Callee>) -> List<Span> {
+  var spans = List<Span>()
+  for call in calls.sorted_by(call => call.span.first) {
+    if kept.find(call.span.first) is some(same)
+        and same.span.has(call.span.last)
+        and same.value == call.value {
+      continue
+    }
+
+    if edit spans.last() is some(previous) and previous.overlaps(call.span) {
+      previous.last = max(previous.last, call.span.last)
+    } else {
+      spans.push(call.span)
+    }
+  }
+
+  spans
+}
+
+// Where a call is left out, the deeper ones go too, or they could be listed under the wrong caller.
+fn nest(levels: [List<Entry<Callee>>], edit overlap_count: Int) -> List<SpanMap<Callee>> {
+  var nested = List<SpanMap<Callee>>(), disputed = List<Span>()
+  for calls in levels {
+    var undisputed = List<Entry<Callee>>()
+    for call in calls {
+      if overlaps_any(disputed, call.span) { overlap_count += 1 } else { undisputed.push(call) }
+    }
+
+    kept = without_overlaps(undisputed, edit overlap_count)
+    disputed = left_out(calls, kept)
+    nested.push(kept)
+  }
+
+  nested
+}
+
 fn Draft.finish(take self) -> Parsed {
   var entries = List<Entry<Function>>(), overlap_count = 0
   for function in take @functions {
     span = function.span else continue
-    var inline_levels = List<SpanMap<Callee>>()
-    for level in take function.inline_levels {
-      inline_levels.push(without_overlaps(level, edit overlap_count))
-    }
-
+    inline_levels = nest(function.inline_levels, edit overlap_count)
     entries.push(Entry { span, value: Function { name: function.name, inline_levels } })
   }
 

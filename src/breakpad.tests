@@ -148,6 +148,11 @@ test "an inlined call that's left out takes its own calls with it" {
   expect parse(header + origins + records).overlap_count == 2
 }
 
+test "an inlined call that's listed twice keeps its own calls" {
+  records = "FUNC 0 40 0 f\nINLINE 0 5 0 0 10 8 10 {each("8", "4")}\nINLINE 1 7 0 1 10 2"
+  expect inlined_at(records, 0x10) == ["outer", "inner(int, int)"]
+}
+
 data Call { caller: Int?, depth: Int, span: Span }
 
 // Each call goes in the function or in an earlier call, and lies within its caller.
