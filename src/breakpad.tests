@@ -197,3 +197,8 @@ test "an inlined call is only ever listed under its own caller" (choices: List<(
     }
   }
 }
+
+test "a source path that isn't UTF-8 doesn't spoil its table" {
+  contents = concat([header, "FILE 0 /home/", [u8(0xe3), 0xef], "/net.c\nFUNC 0 8 0 f"])
+  expect parse(contents).symbols.functions.find(0)?.value.name == "f"
+}
