@@ -202,3 +202,9 @@ test "a source path that isn't UTF-8 doesn't spoil its table" {
   contents = concat([header, "FILE 0 /home/", [u8(0xe3), 0xef], "/net.c\nFUNC 0 8 0 f"])
   expect parse(contents).symbols.functions.find(0)?.value.name == "f"
 }
+
+test "a record that isn't used changes nothing, whatever bytes it holds" (bytes: List<u8>) {
+  start = each("FILE 0 ", "PUBLIC 10 0 ", "STACK ", "INFO GENERATOR ")
+  record = concat([start, bytes.filter(byte => byte != '\n')])
+  expect parse(concat([header, record, "\nFUNC 0 8 0 f"])) == parse(header + "FUNC 0 8 0 f")
+}
