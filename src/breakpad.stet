@@ -61,18 +61,28 @@ fn Draft.from_header(line: Str) -> Draft? {
   Draft { module: try fields.name(), builds: [build] }
 }
 
+// These records may hold any bytes, as a source file's path can.
+fn is_unused(record: [u8]) -> Bool {
+  (kind, rest) = record.cut(' ')
+  match kind {
+    // A PUBLIC symbol has no size, so nothing says that an address after it isn't in a gap.
+    "PUBLIC" | "FILE" | "STACK" => true
+    "INFO" => not (rest is some(fields) and fields.cut(' ').0 == "CODE_ID")
+    else => false
+  }
+}
+
 fn Draft.add_record(edit self, line: Str) {
   var fields = Fields { rest: line }
   match fields.word() {
     "FUNC" => @add_function(edit fields)
     "INLINE_ORIGIN" => @add_origin(edit fields)
     "INLINE" => @add_inline(edit fields)
-    "INFO" => if fields.word() == "CODE_ID" {
+    "INFO" => {
+      _code_id_label = fields.word()
       @builds.push_unique(Build.parse(fields.word()) else fail Problem.bad_code_id)
     }
     "MODULE" => fail Problem.second_module
-    // A PUBLIC symbol has no size, so nothing says that an address after it isn't in a gap.
-    "PUBLIC" | "FILE" | "STACK" => {}
     // A record that starts with an address gives a source line.
     word => if word.bytes.parse_digits_u64(16) is none { fail Problem.unknown_record }
   }
@@ -192,9 +202,10 @@ pub fn parse(contents: [u8]) -> Parsed {
   var draft: Draft? = none, line_number = 0
   for bytes in contents.split('\n') {
     line_number += 1
-    line = bytes.trim_end().utf8() else fail BadTable { line_number, problem: :not_utf8 }
+    record = bytes.trim_end()
+    if draft is not none and (record.is_empty() or is_unused(record)) { continue }
+    line = record.utf8() else fail BadTable { line_number, problem: :not_utf8 }
     if edit draft is some(started) {
-      if line.is_empty() { continue }
       started.add_record(line) catch problem { fail BadTable { line_number, problem } }
     } else {
       draft = Draft.from_header(line) else break
