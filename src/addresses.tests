@@ -49,3 +49,13 @@ test "each address in a line is found, and nothing else" (parts: List<(Word, Sep
 
   expect find(text, at) is none
 }
+
+// These ranges are ECMA-48's.
+type Parameter = u8 where 0x30 <= it <= 0x3f
+type Final = u8 where 0x40 <= it <= 0x7e
+
+test "an address is found after a terminal code" (parameters: List<Parameter>, final: Final) {
+  code = concat(["\u{1b}[", parameters.map(byte => u8(byte)), [u8(final)]])
+  expect find(concat([code, "0x10"]), 0)
+    == Address { value: 0x10, start: code.size, end: code.size + 4 }
+}
