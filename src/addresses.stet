@@ -3,7 +3,7 @@
 pub data Address { value: u64, start: Int, end: Int }
 
 const word_bytes = ascii_set_where(byte => byte is '0'..='9' | 'a'..='z' | 'A'..='Z' | '_')
-const color_parameters = ascii_set("0123456789;")
+const code_parameters = ascii_set("0123456789:;<=>?")
 
 spec fn is_hex_for(digits: [u8], value: Int) -> Bool {
   digits.size > 0
@@ -40,9 +40,9 @@ pub fn find(text: [u8], from: Int) -> Address? {
       at = text.skip(start, word_bytes)
       if parse(text[start..at]) is some(value) { return Address { value, start, end: at } }
     } else if text[at..].starts_with("\u{1b}[") {
-      // A color code ends with a letter, which isn't part of the word after it.
-      at = text.skip(at + 2, color_parameters)
-      if text.get(at) is some(last) and last.is_letter() { at += 1 }
+      // The last byte of a terminal code, such as a color's m, isn't part of the word after it.
+      at = text.skip(at + 2, code_parameters)
+      if text.get(at) is some('@'..='~') { at += 1 }
     } else {
       at += 1
     }
