@@ -74,6 +74,7 @@ bytes of each rewritten line. These are proved:
 - Each inlined function that's printed covers the address, and they go as deep as the table does,
   with the innermost first.
 - Only a line's addresses change, apart from that note. If no stamp is found, nothing does.
+- Two build ids match just when they have all the same digits, in either case.
 - A parsed table is filed under each id of its build, or refused if it differs from one that's there.
 - No index or sum in this program's own code can fail.
 

@@ -10,6 +10,14 @@ pub fn Build.parse(word: Str) -> Build? {
   Build { id: word.lower_ascii() }
 }
 
+// Two ids are taken for one build just when they have all the same digits, in either case.
+pub proof fn builds_match_in_full(a: Str, b: Str) {
+  claim if Build.parse(a) is some(first) and Build.parse(b) is some(second) {
+    (first == second)
+      == (a.size == b.size and every i in 0..a.size { digit_of(a[i]) == digit_of(b[i]) })
+  }
+}
+
 pub data Module { name: Text, build: Build }
 
 // The name of an inlined function, which all of its calls share.
