@@ -4,6 +4,16 @@
 - **What does the console print?** SPEC.md gives no format, so README.md defines one. The hypervisor
   has to start each line with a stamp that has two counters, since a lost line can't be seen
   without them. If its format is already fixed, src/stamps.stet is the module to change.
+- **Can a stamp carry a boot number?** Without one, a restart only shows when a line number repeats
+  or goes back. If the first lines after it are lost, names can come from the last boot's modules.
+  Until then, naming contexts by boot, as in `web@2`, prevents that after every `switch`.
+- **Can a line end with a checksum?** Without one, damage that leaves a line looking whole can give
+  a wrong name, such as a changed digit in a load's base, or lost bytes that join two lines and take
+  the second's whole stamp.
+- **Can two processors' lines arrive out of order?** It's assumed not. A line that arrives after a
+  later load has a revision that goes back, so its context is uncertain until its reset. Such a
+  revision may also mean a restart that was missed. Doubting every context then would prevent some
+  wrong names, but one late line would cost every guest its names, so it isn't done.
 - **Which symbol tables?** Breakpad's text format was chosen, because it's a common one that has a
   build id, the size of each function and inlined calls.
 - **Which context does a lost line affect?** A processor that loses a line is in an unknown context
@@ -19,13 +29,14 @@
 2. The module's base, the function's start and the printed offset add up to the original address.
 3. A table from another build never gives a name, and an address between functions gets none.
 4. Lost lines never cause a wrong name. What they may have changed stays uncertain until it's
-   announced again, and other contexts keep their names.
+   announced again, and other contexts keep their names. A restart or damage that doesn't show is
+   the exception (see above).
 5. An address in a known function of a certain context always gets its name and its inlined callers.
 6. No console output is lost or reordered. Only addresses are replaced, and notes added.
 
 ## Other rules that a user would notice
 - A line number that repeats or goes back means that the hypervisor restarted, and everything is
-  forgotten. A restart that leaves no such sign can't be told from lost lines.
+  forgotten. Nothing else is taken for a restart.
 - A revision that goes back makes its context uncertain, as one that jumps does. Only the context's
   own reset or a restart ends that. A reset is believed at any revision.
 - A guest that's made again under an old name has to carry on from the old revision, with a reset.
@@ -48,10 +59,15 @@
 - Names of modules and contexts are one word with no brackets, and their case matters. A build id is
   hex, in either case, and has to match in full.
 - `PUBLIC` symbols have no size, so they give no names. Source files and lines aren't printed.
+- An offset counts from the start of its own `FUNC` record, even if others have the same name, as a
+  function's hot and cold parts can.
 - If two functions overlap, or two inlined calls at one depth, the one that starts first is kept, or
   else the one that's listed first. The other is left out whole, with a warning. So is any call
   one deeper that overlaps a call that's left out, unless that only repeats part of a kept one. Each
   range of an `INLINE` record counts as a call of its own.
 - A table that's malformed, two different tables for one build of a module, or a folder with no
   tables stops the run before it prints anything.
+- In a folder of tables, a link to a folder isn't searched. A `.sym` link that's broken, or leads out
+  of the folder, stops the run.
+- Only the records of a table that are used have to be UTF-8.
 - If no line had a stamp, there's a warning at the end.

@@ -34,9 +34,9 @@ started. An announcement goes inside the stamp, whose revision is then the one a
 | `[cpu0 #3 r2 unload net.ko 0xc0000000]` | Its context unloaded the module at this base. |
 | `[cpu0 #4 r3 reset]` | Its context has no modules, apart from the loads that follow. |
 
-An address is a word after the stamp that's `0x` and hex digits, or exactly 16 hex digits. One that's
-in none of the context's modules is left as it is, and so is a line with no stamp, a damaged stamp or
-two stamps.
+An address is a word after the stamp that's `0x` or `0X` and hex digits, or exactly 16 hex digits.
+One that's in none of the context's modules is left as it is, and so is a line with no stamp, a
+damaged stamp or two stamps.
 
 **Lost lines** show as a jump in a counter.
 - If a processor's line number jumps, its context is unknown until its next `switch`.
@@ -71,20 +71,21 @@ bytes of each rewritten line. These are proved:
 - On a certain line, an address is printed as a function exactly when one of the context's modules
   contains it, and the table for that module's name and build has a function that covers it. The
   base, the function's start and the digits that are printed add up to the number that was replaced.
-- Each inlined function that's printed covers the address, and they go as deep as the table does,
-  with the innermost first.
+- Each inlined function that's printed covers the address, and they go as deep as the parsed table
+  does, with the innermost first.
 - Only a line's addresses change, apart from that note. If no stamp is found, nothing does.
 - Two build ids match just when they have all the same digits, in either case.
 - A parsed table is filed under each id of its build, or refused if it differs from one that's there.
-- No index or sum in this program's own code can fail.
+- No index or sum in this program's own code can fail, apart from the count that's mentioned below.
 
 Only tested:
 - Finding and parsing a line's stamp, and noticing a damaged one. Lines that ran together are tried
-  with each byte of a stamp lost, changed or added, and with its start or its end cut off. If too
-  little of the second stamp is left to recognize (see NOTES.md), they look like one line, and an
-  address can get a name from the first line's context.
+  with each byte of a stamp lost, changed or added, and with its start or its end cut off. They still
+  look like one line if the second stamp is gone, or only `[cp` is left, or its last bytes close a
+  bracket in the first line's text. An address can then get a name from the first line's context.
 - That every address in a line is found, and that each is a whole word.
-- Parsing tables, leaving out their overlaps, and reading every table that's given.
+- Parsing tables, leaving out their overlaps, keeping each inlined call under its own caller, and
+  reading every table that's given.
 - Splitting the input into lines, keeping their ends and their order, and writing them out.
 - Live pipes, signals, exit codes and large inputs. A million lines against a table of 200,000
   functions take 1.5 to 3 seconds, depending on the machine.
@@ -92,7 +93,7 @@ Only tested:
 A simulated hypervisor that loses lines, runs damaged ones together and restarts also checks the
 exact output, and a plain model checks counters that go back, repeat and jump.
 
-Two things are checked at run time, and would stop the program: that an address is ASCII, and that a
-table that's found in a folder is inside it.
+Three things are checked at run time, and would stop the program: that an address is ASCII, that a
+table that's found in a folder is inside it, and that the count of a table's overlaps fits in 64 bits.
 
 The tests' tables are written by hand or by a script. None came from `dump_syms` itself.
