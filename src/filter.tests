@@ -138,3 +138,57 @@ test "an address after the last two bytes of another processor's stamp gets no n
   garbled = "[cpu0 #3 r1] fault 1] at 0x1010"
   expect after_boot(garbled) == garbled
 }
+
+// Parts of ordinary text and of stamps. No mix of them has a whole stamp, or an announcement that's
+// ended by a `]` with no `[`.
+table Scrap    | text: Str {
+  open         | "["
+  close        | "]"
+  address      | " 0x1010,"
+  interval     | "(0, cr3"
+  stamp_start  | "[cpu=1"
+  cpu          | " cpu1"
+  line         | " #3"
+  revision     | " r1"
+  announcement | "[cpu1 switch b]"
+  color        | "\u{1b}[1m"
+}
+
+fn text_of(scraps: [Scrap]) -> Text { scraps.map(scrap => scrap.text).join("") }
+
+// What the lines in `rest` get, when they come after this line.
+fn after_line(line: Str, rest: Str) -> Text? { (try after_boot("{line}\n{rest}")).cut('\n').1 }
+
+test "the text around a whole stamp changes no other line" (
+  before: List<Scrap>,
+  after: List<Scrap>,
+) {
+  // These follow on, show a lost line, show a lost load, and show a restart.
+  for (number, revision) in [(3, 1), (4, 1), (3, 2), (1, 0)] {
+    stamp = "[cpu0 #{number} r{revision}]"
+    rest = "[cpu0 #{number + 1} r1] 0x1010\n[cpu1 #3 r1] 0x1010"
+    expected = after_line(stamp, rest) else panic("the boot's lines don't change")
+    expect after_line("{text_of(before)}{stamp} {text_of(after)}", rest) == expected
+    expect after_line("{text_of(before)}{stamp}\t\r", rest) == expected
+  }
+}
+
+test "a stamp that may have been split, or is one of two, is lost whatever text is around it" (
+  before: List<Scrap>,
+  between: List<Scrap>,
+  after: List<Scrap>,
+) {
+  closed = text_of(between) + "]".repeat(between.size)
+  for middle in [
+    "[cpu0 #3 r1 switch a] {closed} r1]",
+    "[cpu0 #3 r1] {closed} switch b]",
+    "[cpu0 #3 r1] {closed} #3 r2 reset]",
+    "[cpu0 #3 r1]\t{closed} r1]",
+    "[cpu0 #3 r1] {closed}[cpu1 #3 r1]",
+  ] {
+    line = text_of(before) + middle + text_of(after)
+    expect after_boot(line) == line
+    expect after_line(line, "[cpu0 #4 r1] 0x1010\n[cpu1 #3 r1] 0x1010")
+      == "[cpu0 #4 r1] 0x1010 [uncertain: cpu0's context is unknown]\n[cpu1 #3 r1] disk!seek+0x10"
+  }
+}
