@@ -19,9 +19,6 @@
 - **Which context does a lost line affect?** A processor that loses a line is in an unknown context
   until it announces a switch. A context that loses a load or an unload is uncertain, on every
   processor, until it announces a reset and its modules. Nothing else is affected.
-- **Can ordinary text look like a damaged stamp?** It's assumed not to. Text such as `[cpu1 #3]`,
-  `[cpu1 r8]` or the last line of a list, `0x10, 0x20]`, makes its line count as lost, since no name
-  is safer than a wrong one.
 - **Does a guest see the hypervisor's own modules?** No. The hypervisor is a context like any other.
 
 ## Rules that must always hold
@@ -31,8 +28,12 @@
 4. Lost lines never cause a wrong name. What they may have changed stays uncertain until it's
    announced again, and other contexts keep their names. A restart or damage that doesn't show is
    the exception (see above).
-5. An address in a known function of a certain context always gets its name and its inlined callers.
+5. An address in a known function of a certain context always gets its name and its inlined callers,
+   unless rule 8 forbids it.
 6. No console output is lost or reordered. Only addresses are replaced, and notes added.
+7. The text around a whole stamp never changes what any other line gets, apart from a second whole
+   stamp and README.md's three cases of a stamp that may have been split.
+8. No address is named on a line that looks like two run together.
 
 ## Other rules that a user would notice
 - A line number that repeats or goes back means that the hypervisor restarted, and everything is
@@ -43,9 +44,9 @@
 - A load that overlaps a loaded module, or an unload that matches none by name and base, makes its
   context uncertain. One module may be loaded at several bases.
 - A load, unload or reset from a processor whose context is unknown counts as lost.
-- A line with a damaged stamp, an unknown announcement or two stamps passes through unchanged, and
-  counts as lost, even if it also has a whole stamp. Damage that leaves a line looking whole isn't
-  noticed.
+- A stamp with an unknown announcement isn't whole.
+- The text before a whole stamp and the text after it are judged apart, so a `[` in one matches no
+  `]` in the other. The end of an announcement with no `[` loses the line on either side.
 - A damaged stamp is a `[cpu` that isn't closed, a `]` after two of the labels `cpu`, `#` and `r` in
   that order, or a `]` with no `[` that ends a revision or an announcement. After the stamp of a
   line that has an address, any `]` with no `[` is one, unless it ends an interval such as `(1, 2]`.

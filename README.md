@@ -35,14 +35,26 @@ started. An announcement goes inside the stamp, whose revision is then the one a
 | `[cpu0 #4 r3 reset]` | Its context has no modules, apart from the loads that follow. |
 
 An address is a word after the stamp that's `0x` or `0X` and hex digits, or exactly 16 hex digits.
-One that's in none of the context's modules is left as it is, and so is a line with no stamp, a
-damaged stamp or two stamps.
+One that's in none of the context's modules is left as it is, and a line with no whole stamp, or with
+two, passes through unchanged and counts as lost.
 
 **Lost lines** show as a jump in a counter.
 - If a processor's line number jumps, its context is unknown until its next `switch`.
 - If a context's revision jumps, its modules are unknown until its next `reset`. To announce a
   context again, print a `reset` and then a `load` for each module. Doing that now and then, and
   before a crash dump, also lets you join a console that's already running.
+
+**Text that looks like a damaged stamp** may mean that two lines ran together. Ordinary text can look
+like that too, such as `[cpu=1 r8=0x10]` or the last line of a list, `0x10, 0x20]` (NOTES.md has the
+test). If the line has one whole stamp, that counts as usual, so no other line is affected. The
+line's own addresses stay as they are. If any come after the stamp, the line gets the note
+`[uncertain: two lines may have run together]`, or the usual one if its context or modules are unknown.
+
+In three cases the stamp itself may have been split, so such a line passes through and counts as lost:
+- The whole stamp has an announcement.
+- A `]` with no `[` ends an announcement, as in `[cpu0 #3 r1] switch db]`.
+- Text follows the stamp and doesn't start with a space, as in `[cpu0 #3 r1 ]witch db]`. White space
+  at the line's end isn't text.
 
 ## Symbol tables
 `--symbols` takes a table in Breakpad's text format, as `dump_syms` writes it, or a folder with `.sym`

@@ -41,11 +41,13 @@ fn Filter.rewrite_line(edit self, line: [u8], edit output: List<u8>) {
     output == old output + line and identical(@machine, old @machine)
   }
 
-  // An uncertain line gets no names. A certain one gets all that its context's modules give.
-  claim if stamps.find(line) returns some(Stamped { stamp, text_start }) {
+  // A line gets no names if it's uncertain, or looks like two that ran together. Any other gets all
+  // that its context's modules give.
+  claim if stamps.find(line) returns some(Stamped { stamp, text_start, looks_joined }) {
     text = line[text_start..]
     match (old @machine).view_of(stamp) {
       :uncertain(doubt) => output == old output + line + wording.doubt_note(doubt, stamp, text)
+      :certain(_) if looks_joined => output == old output + line + wording.joined_note(text)
       :certain(context) => @machine.layouts.get(context) is some(layout)
         and output
           == old output
@@ -76,6 +78,13 @@ fn Filter.rewrite_line(edit self, line: [u8], edit output: List<u8>) {
   output.extend(line[..stamped.text_start])
   text = line[stamped.text_start..]
   match @machine.observe(stamped.stamp) {
+    :certain(_) if stamped.looks_joined => {
+      // Another processor may have printed these addresses.
+      output.extend(text)
+      if addresses.find(text, 0) is not none {
+        output.extend(" [uncertain: two lines may have run together]")
+      }
+    }
     :certain(context) =>
       name_addresses(@catalog, @machine.layouts[context].modules, text, edit output)
     :uncertain(doubt) => {

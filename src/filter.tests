@@ -1,3 +1,4 @@
+import ./joins { joined_note, loses_both }
 import ./samples { catalog_of, disk_table, net_table }
 
 const boot = """
@@ -49,17 +50,24 @@ test "a damaged console keeps all of its lines" (position: u16, new_byte: u8?) {
 }
 
 // Runs cpu1's line, with this for its stamp, together with one of cpu0's. Their guests have
-// different functions at the address, so neither may name it, and both have lost a line.
-fn expect_both_lost(stamp: [u8]) {
-  other = concat([stamp, " at 0x1010 "])
-  whole = "[cpu0 #3 r1] fault 0x1010 "
-  for line in [concat([whole, other]), concat([other, whole])] {
-    expect rewritten(concat([boot, line, "\n[cpu0 #4 r1] 0x1010\n[cpu1 #4 r1] 0x1010"])) == concat([
-      boot,
-      line,
-      "\n[cpu0 #4 r1] 0x1010 [uncertain: cpu0's context is unknown]",
-      "\n[cpu1 #4 r1] 0x1010 [uncertain: cpu1's context is unknown]",
-    ])
+// different functions at the address, so neither may name it, and cpu1 has lost a line.
+fn expect_no_names(stamp: [u8]) {
+  other = concat([stamp, " at 0x1010"])
+  whole = "[cpu0 #3 r1] fault 0x1010"
+  (note, next) = if loses_both(stamp) {
+    ("", "0x1010 [uncertain: cpu0's context is unknown]")
+  } else {
+    (joined_note, "net!poll+0x0")
+  }
+
+  for line in [concat([whole, " ", other]), concat([other, " ", whole])] {
+    expect rewritten(concat([boot, line, " \n[cpu0 #4 r1] 0x1010\n[cpu1 #4 r1] 0x1010"]))
+      == concat([
+        boot,
+        line,
+        "{note} \n[cpu0 #4 r1] {next}",
+        "\n[cpu1 #4 r1] 0x1010 [uncertain: cpu1's context is unknown]",
+      ])
   }
 }
 
@@ -74,18 +82,18 @@ const next_stamps: List<Text> = [
 test "lines that ran together get no names, whichever byte of a stamp is lost, changed or added" {
   stamp = each(next_stamps).bytes
   for at in 0..stamp.size {
-    expect_both_lost(concat([stamp[..at], stamp[at + 1..]]))
+    expect_no_names(concat([stamp[..at], stamp[at + 1..]]))
     for byte in [u8(0xff), ' ', '7', 'x', '[', ']'] {
-      expect_both_lost(concat([stamp[..at], [byte], stamp[at + 1..]]))
-      expect_both_lost(concat([stamp[..at], [byte], stamp[at..]]))
+      expect_no_names(concat([stamp[..at], [byte], stamp[at + 1..]]))
+      expect_no_names(concat([stamp[..at], [byte], stamp[at..]]))
     }
   }
 }
 
 test "lines that ran together get no names, if a stamp has lost its start or its end" {
   stamp = each(next_stamps).bytes
-  for start in 0..="[cpu1 #3 ".size { expect_both_lost(stamp[start..]) }
-  for end in "[cpu".size..stamp.size { expect_both_lost(stamp[..end]) }
+  for start in 0..="[cpu1 #3 ".size { expect_no_names(stamp[start..]) }
+  for end in "[cpu".size..stamp.size { expect_no_names(stamp[..end]) }
 }
 
 test "a burst of lost bytes gives no names, if it leaves any of the next line's stamp" {
@@ -94,8 +102,13 @@ test "a burst of lost bytes gives no names, if it leaves any of the next line's 
   for end in 0..=text.size {
     for start in 0..stamp.size {
       for next_text in ["", " at 0x1010"] {
-        console = concat([boot, "[cpu0 #3 r1]", text[..end], stamp[start..], next_text])
-        expect rewritten(console).utf8() == console.utf8()
+        rest = concat([text[..end], stamp[start..], next_text])
+        is_lost = not rest.starts_with(" ")
+          or loses_both(rest)
+          or loses_both(rest.replace("\u{1b}[", " "))  // A color code opens no bracket.
+        note = if is_lost or addresses.find(rest, 0) is none { "" } else { joined_note }
+        console = concat([boot, "[cpu0 #3 r1]", rest])
+        expect rewritten(console).utf8() == concat([console, note]).utf8()
       }
     }
   }
@@ -136,7 +149,7 @@ test "an assertion with nested brackets costs no names" {
 
 test "an address after the last two bytes of another processor's stamp gets no name" {
   garbled = "[cpu0 #3 r1] fault 1] at 0x1010"
-  expect after_boot(garbled) == garbled
+  expect after_boot(garbled) == garbled + joined_note
 }
 
 // Parts of ordinary text and of stamps. No mix of them has a whole stamp, or an announcement that's

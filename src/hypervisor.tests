@@ -1,7 +1,9 @@
 // Checks the filter against a simulated hypervisor, which knows the truth and which lines were
-// lost. It works out each expected line from README.md's rules, and uses none of the filter's code.
+// lost. It works out each expected line from README.md's rules, and only uses the filter's code to
+// tell whether a damaged stamp still parses.
 import random
 import ./filter { Filter }
+import ./joins { joined_note, loses_both }
 import ./samples { catalog_of }
 
 // Each slot can hold one module, and every context uses the same slots.
@@ -58,15 +60,28 @@ fn Hypervisor.perform(edit self, cpu_id: Int, action: Action, is_lost: Bool) -> 
   }
 }
 
-fn Hypervisor.expected_text(self, cpu_id: Int, address: Int) -> Text {
+// Carries out the action, and returns its stamp.
+fn Hypervisor.print(edit self, cpu_id: Int, action: Action, is_lost: Bool) -> Text {
+  announcement = @perform(cpu_id, action, is_lost)
   cpu = @cpus[cpu_id]
-  guest = @guests[cpu.guest]
-  raw = "0x{address.hex(1)}"
-  if not cpu.is_followed { return "{raw} [uncertain: cpu{cpu_id}'s context is unknown]" }
-  if guest.has_missed_change {
-    return "{raw} [uncertain: g{cpu.guest}'s modules are unknown]"
+  "[cpu{cpu_id} #{cpu.line} r{@guests[cpu.guest].revision}{announcement}]"
+}
+
+fn Hypervisor.doubt_note(self, cpu_id: Int) -> Text? {
+  cpu = @cpus[cpu_id]
+  if not cpu.is_followed { return " [uncertain: cpu{cpu_id}'s context is unknown]" }
+  if @guests[cpu.guest].has_missed_change {
+    return " [uncertain: g{cpu.guest}'s modules are unknown]"
   }
 
+  none
+}
+
+fn Hypervisor.expected_text(self, cpu_id: Int, address: Int) -> Text {
+  raw = "0x{address.hex(1)}"
+  if @doubt_note(cpu_id) is some(note) { return raw + note }
+
+  guest = @guests[@cpus[cpu_id].guest]
   build = guest.builds_by_slot.get(address / slot_size) else return raw
   offset = address % slot_size
   if build == 3 {
@@ -101,11 +116,31 @@ fn damaged(edit rng: random.Rng, stamp: Str) -> List<u8> {
   bytes
 }
 
+// Prints two lines that run together, with the second's stamp damaged. Returns them, and the note
+// that they should get. The second is always lost.
+fn Hypervisor.print_joined(edit self, edit rng: random.Rng, text: Str) -> (List<u8>, Text) {
+  (first_cpu, first_action) = (rng.below(3), random_action(edit rng))
+  (second_cpu, second_action) = (rng.below(3), random_action(edit rng))
+  var both_lost = copy self
+  first = both_lost.print(first_cpu, first_action, is_lost: true)
+  second = damaged(edit rng, both_lost.print(second_cpu, second_action, is_lost: true))
+  line = concat([first, text, second, text])
+  if first_action != :talk or loses_both(second) {
+    self = both_lost
+    return (line, "")
+  }
+
+  _ = @print(first_cpu, first_action, is_lost: false)
+  note = @doubt_note(first_cpu) else joined_note
+  _ = @print(second_cpu, second_action, is_lost: true)
+  (line, note)
+}
+
 test "whichever lines are lost, each line is named truly or marked as uncertain" (seed: u64) {
   loss_percent = each(0, 3, 30)
   restart_percent = each(0, 2)
   var rng = random.new(seed), filter = Filter.new(catalog_of(tables.map(contents => contents[..])))
-  var hypervisor = Hypervisor {}, unended_line: Text? = none
+  var hypervisor = Hypervisor {}
   for _ in 0..300 {
     cpu_id = rng.below(3)
     is_lost = rng.below(100) < loss_percent
@@ -114,20 +149,17 @@ test "whichever lines are lost, each line is named truly or marked as uncertain"
     would_show = not is_lost and hypervisor.cpus[cpu_id].was_heard
     if would_show and rng.below(100) < restart_percent { hypervisor = Hypervisor {} }
 
-    announcement = hypervisor.perform(cpu_id, random_action(edit rng), is_lost)
-    cpu = hypervisor.cpus[cpu_id]
-    stamp = "[cpu{cpu_id} #{cpu.line} r{hypervisor.guests[cpu.guest].revision}{announcement}]"
+    stamp = hypervisor.print(cpu_id, random_action(edit rng), is_lost)
     address = rng.below((slot_count + 1) * slot_size)
     text = " 0x{address.hex(1)}"
     if not is_lost {
       expect filter.rewritten(stamp + text).utf8()
         == "{stamp} {hypervisor.expected_text(cpu_id, address)}"
-    } else if unended_line.take() is some(first) {
-      // Some lost lines do arrive, but run together in pairs, with the second stamp damaged.
-      garbled = concat([first, damaged(edit rng, stamp), text])
-      expect filter.rewritten(garbled) == garbled
-    } else if rng.below(2) == 0 {
-      unended_line = stamp + text
+    }
+
+    if rng.below(200) < loss_percent {
+      (garbled, note) = hypervisor.print_joined(edit rng, text)
+      expect filter.rewritten(garbled) == concat([garbled, note])
     }
   }
 }

@@ -81,8 +81,9 @@ fn after_demo_boot(lines: Str) -> Text? {
 test "an address after another processor's damaged stamp gets no name" with scenarios {
   with_tool(() => {
     expect after_demo_boot("[cpu0 #3 r1] at 0xc0000110") == "[cpu0 #3 r1] at net.ko!net_poll+0x10"
-    garbled = "[cpu0 #3 r1] fault [cpu1 #3 r] at 0xc0000110\n"
-    expect after_demo_boot(garbled) == garbled
+    garbled = "[cpu0 #3 r1] fault [cpu1 #3 r] at 0xc0000110"
+    expect after_demo_boot("{garbled}\n")
+      == "{garbled} [uncertain: two lines may have run together]\n"
   })
 }
 

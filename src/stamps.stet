@@ -22,7 +22,11 @@ pub data Stamp {
   announcement: Announcement? = none,
 }
 
-pub data Stamped { stamp: Stamp, text_start: Int }
+pub data Stamped {
+  stamp: Stamp,
+  text_start: Int,
+  looks_joined: Bool = false,  // The line also has text that looks like a damaged stamp.
+}
 
 fn parse_counter(word: Str, prefix: Str) -> Counter? {
   (try word.strip_prefix(prefix)).parse_digits(10)
@@ -85,10 +89,12 @@ fn has_two_labels(piece: [u8]) -> Bool {
 const digits = ascii_set("0123456789")
 const max_announcement_words = 5
 
-fn ends_like_stamp(piece: [u8]) -> Bool {
+fn ends_like_revision(piece: [u8]) -> Bool {
   before_number = piece.trim_end_chars(digits)
-  if before_number.size < piece.size and before_number.ends_with("r") { return true }
+  before_number.size < piece.size and before_number.ends_with("r")
+}
 
+fn ends_like_announcement(piece: [u8]) -> Bool {
   text = piece.utf8_lossy()
   words = text.words().list()
   for count in 1..=max_announcement_words {
@@ -106,66 +112,82 @@ fn ends_like_interval(piece: [u8]) -> Bool {
   bounds.has(',') and not bounds.has(')')
 }
 
-type Brackets =
-  | ordinary
-  | stray    // A `]` closes nothing, so it may be all that's left of a stamp.
-  | remnant  // Enough of a stamp is left to recognize.
+// What may be left of another stamp. Ordinary text has none of these.
+data Damage {
+  has_stray: Bool = false,             // A `]` closes nothing.
+  has_remnant: Bool = false,           // Enough of a stamp is left to recognize.
+  has_announcement_end: Bool = false,  // A `]` with no `[` ends an announcement.
+}
 
 const brackets = ascii_set("[]")
 const escape: u8 = 0x1b
 
 // Tells what's left of another stamp from ordinary text, such as `[cpu1]` or `vmcs[cpu_map[i]]`. A
 // piece runs from one bracket to the next.
-fn judge_brackets(text: [u8]) -> Brackets {
+fn judge_brackets(text: [u8]) -> Damage {
   var unclosed = List<[u8]>()  // The piece after each `[` that's still open.
-  var start = 0, verdict = Brackets.ordinary
+  var start = 0, damage = Damage {}
   while start < text.size {
     end = start + text[start..].find_in_or_end(brackets)
     piece = text[start..end]
     is_color_code = text.get(start - 2) == escape and not starts_like_stamp(piece)
     if text.get(start - 1) == '[' and not is_color_code { unclosed.push(piece) }
     if text.get(end) == ']' {
-      if has_two_labels(piece) { return :remnant }
+      if has_two_labels(piece) { damage.has_remnant = true }
       if unclosed.pop() is some(first_piece) {
-        if has_two_labels(first_piece) { return :remnant }
+        if has_two_labels(first_piece) { damage.has_remnant = true }
       } else {
-        if ends_like_stamp(piece) { return :remnant }
-        if not ends_like_interval(piece) { verdict = :stray }
+        if ends_like_revision(piece) { damage.has_remnant = true }
+        if ends_like_announcement(piece) { damage.has_announcement_end = true }
+        if not ends_like_interval(piece) { damage.has_stray = true }
       }
     }
 
     start = end + 1
   }
 
-  if unclosed.any(piece => starts_like_stamp(piece)) { :remnant } else { verdict }
+  if unclosed.any(piece => starts_like_stamp(piece)) { damage.has_remnant = true }
+  damage
 }
 
-// A stray `]` may just end a list that took several lines, so it only counts where it could cause a
-// wrong name.
-fn has_run_together(prefix: [u8], text: [u8]) -> Bool {
-  if judge_brackets(prefix) == :remnant { return true }
-  match judge_brackets(text) {
-    :ordinary => false
-    :stray => addresses.find(text, 0) is not none
-    :remnant => true
-  }
+// If other bytes landed inside a stamp, their `]` may have cut its revision or announcement short.
+fn may_be_split(stamp: Stamp, text: [u8]) -> Bool {
+  stamp.announcement is not none or not (text.starts_with(" ") or text.trim_end().is_empty())
 }
 
-// Finds the line's stamp, which may come after a logger's prefix. A line with two has none, even if
-// one is damaged: two lines ran together there, and nothing says which processor printed which
-// part.
-pub fn find(line: [u8]) -> Stamped? {
+data Whole { stamp: Stamp, start: Int, end: Int }
+
+// Finds the first whole stamp, whatever is around it.
+fn find_whole(line: [u8]) -> Whole? {
   var from = 0
   while line[from..].find_bytes("[cpu") is some(distance) {
     open = from + distance
     close = open + 1 + line[open + 1..].find_in_or_end(brackets)
     if line.get(close) == ']' and parse(line[open + 1..close]) is some(stamp) {
-      if has_run_together(line[..open], line[close + 1..]) { return none }
-      return Stamped { stamp, text_start: close + 1 }
+      return Whole { stamp, start: open, end: close + 1 }
     }
 
     from = close
   }
 
   none
+}
+
+// Finds the line's stamp, which may come after a logger's prefix. A line has none if it has two
+// whole ones, or if what looks like a damaged stamp may be the rest of the whole one.
+pub fn find(line: [u8]) -> Stamped? {
+  Whole { stamp, start, end } = try find_whole(line)
+  text = line[end..]
+  before = judge_brackets(line[..start])
+  after = judge_brackets(text)
+  if before.has_announcement_end or after.has_announcement_end { return none }
+
+  // A stray `]` may just end a list that took several lines, so it only counts where it could cause
+  // a wrong name.
+  looks_joined = before.has_remnant
+    or after.has_remnant
+    or (after.has_stray and addresses.find(text, 0) is not none)
+  if looks_joined and (may_be_split(stamp, text) or find_whole(text) is not none) { return none }
+
+  Stamped { stamp, text_start: end, looks_joined }
 }

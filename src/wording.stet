@@ -75,6 +75,14 @@ pub spec fn doubt_note(doubt: Doubt, stamp: Stamp, text: [u8]) -> [u8] {
   }
 }
 
+// What's added to a line that looks like two run together, if it's otherwise certain.
+pub spec fn joined_note(text: [u8]) -> [u8] {
+  require text.size <= 1 << 48
+
+  if addresses.find(text, 0) is none { return [] }
+  " [uncertain: two lines may have run together]"
+}
+
 // Someone who reads the name of a function and the digits after it gets the address back.
 pub proof fn printed_offset_adds_up(
   catalog: Catalog,

@@ -51,6 +51,9 @@ long_line = (stamp + f" {BASE + 0x11:x}" * 1_000_000, stamp + f" {named(0)}" * 1
 check("a million addresses on one line", unchanged(BOOT) + [long_line])
 check("a line of broken stamps", unchanged(BOOT + ["[cpu" * 2_000_000]))
 check("a line of ordinary brackets", unchanged(BOOT + ["[cpu1] x] [" * 1_000_000]))
+odd_line = stamp + f" [cpu=1 r8=0] {BASE + 0x11:#x}] [cpu" * 1_000_000
+joined = (odd_line, odd_line + " [uncertain: two lines may have run together]")
+check("a stamp and millions of odd brackets", unchanged(BOOT) + [joined])
 
 loads = [f"[cpu0 #{n + 1} r{n} load m{n} {BASE - n * 0x1000:#x} 0x1000 bb]" for n in range(2, 20_000)]
 check("20,000 modules, each below the last", unchanged(BOOT + loads))
