@@ -205,3 +205,8 @@ test "a stamp that may have been split, or is one of two, is lost whatever text 
       == "[cpu0 #4 r1] 0x1010 [uncertain: cpu0's context is unknown]\n[cpu1 #3 r1] disk!seek+0x10"
   }
 }
+
+test "a switch whose first letter became a ] is lost, even with no address after it" {
+  expect after_line("[cpu0 #3 r1 ]witch b]", "[cpu0 #4 r1] 0x1010")
+    == "[cpu0 #4 r1] 0x1010 [uncertain: cpu0's context is unknown]"
+}
