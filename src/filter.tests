@@ -210,3 +210,21 @@ test "a switch whose first letter became a ] is lost, even with no address after
   expect after_line("[cpu0 #3 r1 ]witch b]", "[cpu0 #4 r1] 0x1010")
     == "[cpu0 #4 r1] 0x1010 [uncertain: cpu0's context is unknown]"
 }
+
+const word_ends = ascii_set(" ]")
+
+test "a stamp that a ] splits before its announcement's first word ends is lost" (
+  after: List<Scrap>,
+) {
+  for stamp in next_stamps[1..] {
+    start = "[cpu1 #3 r1".size
+    end = start + 1 + stamp[start + 1..].find_in_or_end(word_ends)
+    for at in start..end {
+      // The ] is added, or takes a byte's place.
+      for rest in [stamp[at..], stamp[at + 1..]] {
+        expect after_line("{stamp[..at]}]{rest}{text_of(after)}", "[cpu1 #4 r1] 0x1010")
+          == "[cpu1 #4 r1] 0x1010 [uncertain: cpu1's context is unknown]"
+      }
+    }
+  }
+}
