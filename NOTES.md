@@ -50,6 +50,7 @@
 - A damaged stamp is a `[cpu` that isn't closed, a `]` after two of the labels `cpu`, `#` and `r` in
   that order, or a `]` with no `[` that ends a revision or an announcement. After the stamp of a
   line that has an address, any `]` with no `[` is one, unless it ends an interval such as `(1, 2]`.
+  That needs no address if the stamp's own `]` has a space before it and none after, as in `r1 ]witch`.
   A label has no letter next to it, brackets nest, and a color code opens none. So `[cpu1]`,
   `[cpufreq]`, `[r1, #4]` and `vmcs[cpu_map[i]]` are ordinary text.
 - A last line with no newline is read as it stands, even if it was cut in the middle of an address.

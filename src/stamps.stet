@@ -183,10 +183,12 @@ pub fn find(line: [u8]) -> Stamped? {
   if before.has_announcement_end or after.has_announcement_end { return none }
 
   // A stray `]` may just end a list that took several lines, so it only counts where it could cause
-  // a wrong name.
+  // a wrong name: in a line with an address, or if the stamp's `]` stands where the first letter of
+  // an announcement would.
+  may_hide_announcement = line[..end].ends_with(" ]") and not text.starts_with(" ")
   looks_joined = before.has_remnant
     or after.has_remnant
-    or (after.has_stray and addresses.find(text, 0) is not none)
+    or (after.has_stray and (may_hide_announcement or addresses.find(text, 0) is not none))
   if looks_joined and (may_be_split(stamp, text) or find_whole(text) is not none) { return none }
 
   Stamped { stamp, text_start: end, looks_joined }
