@@ -1,4 +1,5 @@
 // These tests run the real main on a simulated machine.
+import file_details
 import unix
 import server/scenarios { CommandResult, becomes_true, run_command, start_command }
 import ./samples { disk_table, net_table }
@@ -244,6 +245,42 @@ test "input that can't be used is refused before anything is printed" with scena
     expect run_command("-s store -s changed.sym logs/console")
       == refusal("changed.sym: it differs from an earlier table for this build of disk")
     expect run_command("logs/console").exit_code == 2
+  })
+}
+
+// These are in the order of their names. They lead out of the folder, into it, to a file and
+// nowhere.
+table Link | place: Str    | target: Str {
+  outside  | "latest"      | "store"
+  inside   | "old/current" | "syms"
+  file     | "old/net"     | "bad.sym"
+  broken   | "previous"    | "gone"
+}
+
+test "each link that's skipped gets one warning, and changes nothing else" (links: List<Link>)
+    with scenarios {
+  // The folder has a table, or none, or one that stops the run.
+  contents: Str? = each(net_table, none, "FUNC")
+  command = each("-s syms logs/console", "-s syms -s syms logs/console")
+  with_tool(() => {
+    io.make_folders("syms/old")
+    if contents is some(text) { scenarios.write_file("syms/a.sym", text) }
+    without_links = run_command(command)
+
+    var warnings = ""
+    for link in Link.all {
+      if not links.has(link) { continue }
+      file_details.make_symlink(
+        system.any_path("../".repeat(link.place.count("/") + 1) + link.target),
+        system.any_path("syms/" + link.place),
+      )
+      warnings.add(
+        "crashnames: syms/{link.place}: skipped this link, which can be given with --symbols\n"
+      )
+    }
+
+    expect run_command(command)
+      == CommandResult { ..without_links, stderr: warnings + without_links.stderr }
   })
 }
 
