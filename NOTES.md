@@ -69,7 +69,8 @@
   range of an `INLINE` record counts as a call of its own.
 - A table that's malformed, two different tables for one build of a module, or a folder with no
   tables stops the run before it prints anything.
-- In a folder of tables, a link to a folder isn't searched. A `.sym` link that's broken, or leads out
-  of the folder, stops the run.
+- In a folder of tables, a link whose name ends in `.sym` is read as a table. It stops the run if
+  it's broken, or leads to a folder or out of its own. Any other link is warned of, whatever it leads
+  to, and even if it's also given with `--symbols`.
 - Only the records of a table that are used have to be UTF-8.
 - If no line had a stamp, there's a warning at the end.

@@ -67,6 +67,9 @@ module's name, and the build id from its `MODULE` or `INFO CODE_ID` line. Number
     FUNC START SIZE PARAMETERS NAME
     INLINE DEPTH LINE FILE ORIGIN START SIZE [START SIZE]...
 
+A link to a folder isn't searched when it's inside one that's given. Each link that's skipped gets a
+warning on standard error, and can be given with a `--symbols` of its own.
+
 ## What's proved, and what's tested
 The proofs start from parsed stamps and tables and the addresses that were found, and end at the
 bytes of each rewritten line. These are proved:

@@ -39,10 +39,18 @@ fn add_table(edit catalog: Catalog, path: Path) {
   }
 }
 
-fn add_folder(edit catalog: Catalog, folder: Path) {
-  entries = io
-    .walk(folder, _ => true)
-    .filter(entry => entry.name.ends_with(".sym") and entry.stat.kind != :folder)
+// `skipped_links` has those that were warned of, since the folders that are given may overlap.
+fn add_folder(edit catalog: Catalog, folder: Path, edit skipped_links: Set<Text>) {
+  var entries = List<io.WalkEntry>()
+  for entry in io.walk(folder, _ => true) {
+    if entry.name.ends_with(".sym") and entry.stat.kind != :folder {
+      entries.push(entry)
+    } else if entry.stat.kind == :link and not skipped_links.has(entry.path.text()) {
+      skipped_links.add(entry.path.text())
+      warn("{entry.path.text()}: skipped this link, which can be given with --symbols")
+    }
+  }
+
   if entries.is_empty() {
     fail Failure.bad_input("{folder.text()}: it has no .sym files")
   }
@@ -53,11 +61,11 @@ fn add_folder(edit catalog: Catalog, folder: Path) {
 }
 
 fn read_catalog(sources: [cli.File]) -> Catalog {
-  var catalog = Catalog.new()
+  var catalog = Catalog.new(), skipped_links = Set<Text>()
   for source in sources {
     path = source.path()
     if io.stat(path)?.kind == :folder {
-      add_folder(edit catalog, path)
+      add_folder(edit catalog, path, edit skipped_links)
     } else {
       add_table(edit catalog, path)
     }
