@@ -77,15 +77,19 @@ bytes of each rewritten line. These are proved:
   its true context, and from exactly the modules that it had at that moment. That still holds after a
   restart, if the first stamp to arrive has a line number that repeats or goes back for its
   processor. Otherwise, names may be wrong until such a stamp arrives.
-- A line is uncertain just when the rules above and in NOTES.md say so. It then gets no names, and
-  gets its note if it has an address or an announcement.
+- A line's context or modules are unknown just when the rules above and in NOTES.md say so. It then
+  gets no names, and gets its note if it has an address or an announcement.
+- A line that's found to look like two run together gets no names either. If its context and modules
+  are known, it gets its own note just when it has an address.
+- Once a line's stamp is found, only that stamp affects later lines, whatever text is around it.
 - An uncertain context stays uncertain until its own reset or a restart, and a processor's context
   stays unknown until its next switch, whatever the other stamps say.
 - A line changes nothing for other processors or contexts, unless it shows a restart. Then nothing
   from before it is kept.
-- On a certain line, an address is printed as a function exactly when one of the context's modules
-  contains it, and the table for that module's name and build has a function that covers it. The
-  base, the function's start and the digits that are printed add up to the number that was replaced.
+- On a certain line that doesn't look like two, an address is printed as a function exactly when one
+  of the context's modules contains it, and the table for that module's name and build has a function
+  that covers it. The base, the function's start and the digits that are printed add up to the number
+  that was replaced.
 - Each inlined function that's printed covers the address, and they go as deep as the parsed table
   does, with the innermost first.
 - Only a line's addresses change, apart from that note. If no stamp is found, nothing does.
@@ -94,13 +98,12 @@ bytes of each rewritten line. These are proved:
 - No index or sum in this program's own code can fail, apart from the count that's mentioned below.
 
 Only tested:
-- Finding and parsing a line's stamp, and noticing a damaged one. Lines that ran together are tried
-  with each byte of a stamp lost, changed or added, and with its start or its end cut off. They still
-  look like one line if the second stamp is gone, or only `[cp` is left, or its last bytes close a
-  bracket in the first line's text. An address can then get a name from the first line's context.
+- Finding and parsing a line's stamp, noticing a damaged one, and telling whether that loses the
+  line. Lines that ran together are tried with each byte of a stamp lost, changed or added, and with
+  its start or its end cut off. Whole stamps are tried with generated text around them.
 - That every address in a line is found, and that each is a whole word.
 - Parsing tables, leaving out their overlaps, keeping each inlined call under its own caller, and
-  reading every table that's given.
+  reading every table that's given, with a warning for each link that's skipped.
 - Splitting the input into lines, keeping their ends and their order, and writing them out.
 - Live pipes, signals, exit codes and large inputs. A million lines against a table of 200,000
   functions take 1.5 to 3 seconds, depending on the machine.

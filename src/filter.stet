@@ -41,6 +41,11 @@ fn Filter.rewrite_line(edit self, line: [u8], edit output: List<u8>) {
     output == old output + line and identical(@machine, old @machine)
   }
 
+  // Otherwise only its stamp can affect later lines, whatever text is around it.
+  claim if stamps.find(line) returns some(Stamped { stamp, .. }) {
+    identical(@machine, (old @machine).after(stamp))
+  }
+
   // A line gets no names if it's uncertain, or looks like two that ran together. Any other gets all
   // that its context's modules give.
   claim if stamps.find(line) returns some(Stamped { stamp, text_start, looks_joined }) {

@@ -85,6 +85,13 @@ pub spec fn Machine.view_of(self, stamp: Stamp) -> View {
   }
 }
 
+// What the machine becomes when it takes in this stamp.
+pub spec fn Machine.after(self, stamp: Stamp) -> Machine {
+  var machine = copy self
+  _ = machine.observe(stamp)
+  machine
+}
+
 pub fn Machine.new() -> Machine {
   claim every history: History { result.agrees_with(history) }
 
