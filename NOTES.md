@@ -1,25 +1,18 @@
 # Notes
 
 ## Open questions about the spec
-- **What does the console print?** SPEC.md gives no format, so README.md defines one. The hypervisor
-  has to start each line with a stamp that has two counters, since a lost line can't be seen
-  without them. If its format is already fixed, src/stamps.stet is the module to change.
-- **Can a stamp carry a boot number?** Without one, a restart only shows when a line number repeats
-  or goes back. If the first lines after it are lost, names can come from the last boot's modules.
-  Until then, naming contexts by boot, as in `web@2`, prevents that after every `switch`.
-- **Can a line end with a checksum?** Without one, damage that leaves a line looking whole can give
-  a wrong name, such as a changed digit in a load's base, or lost bytes that join two lines and take
-  the second's whole stamp.
-- **Can two processors' lines arrive out of order?** It's assumed not. A line that arrives after a
-  later load has a revision that goes back, so its context is uncertain until its reset. Such a
-  revision may also mean a restart that was missed. Doubting every context then would prevent some
-  wrong names, but one late line would cost every guest its names, so it isn't done.
-- **Which symbol tables?** Breakpad's text format was chosen, because it's a common one that has a
-  build id, the size of each function and inlined calls.
-- **Which context does a lost line affect?** A processor that loses a line is in an unknown context
-  until it announces a switch. A context that loses a load or an unload is uncertain, on every
-  processor, until it announces a reset and its modules. Nothing else is affected.
-- **Does a guest see the hypervisor's own modules?** No. The hypervisor is a context like any other.
+- **Should a `]` with no `[` count on more lines that have no address?** The test for a damaged stamp
+  is meant to stay as it is, but `[cpu0 #3 r1 ]witch db]` is meant to be lost, so it counts in just
+  that shape. `[cpu0 #3 r1 switch vm1]2]` is believed as a switch to `vm1`, which can give wrong
+  names. Counting it after any stamp that has no space after it would catch that, but would lose the
+  last line of a list that's indented with a tab.
+
+The owner has decided these, and README.md gives the limit that each sets:
+- The console's format and Breakpad's tables are right as they are, and so is what a lost line affects.
+- A guest doesn't see the hypervisor's modules.
+- Stamps get no boot number, and lines get no checksum. Users are told to name contexts by boot.
+- The hypervisor has to print its lines in the order that it stamps them.
+- Ordinary text can look like a damaged stamp, and README.md says what happens then.
 
 ## Rules that must always hold
 1. An address is only named from a module that's loaded in its own context at that moment.
@@ -27,7 +20,7 @@
 3. A table from another build never gives a name, and an address between functions gets none.
 4. Lost lines never cause a wrong name. What they may have changed stays uncertain until it's
    announced again, and other contexts keep their names. A restart or damage that doesn't show is
-   the exception (see above).
+   the exception (see README.md's limits).
 5. An address in a known function of a certain context always gets its name and its inlined callers,
    unless rule 8 forbids it.
 6. No console output is lost or reordered. Only addresses are replaced, and notes added.

@@ -70,6 +70,25 @@ module's name, and the build id from its `MODULE` or `INFO CODE_ID` line. Number
 A link to a folder isn't searched when it's inside one that's given. Each link that's skipped gets a
 warning on standard error, and can be given with a `--symbols` of its own.
 
+## Limits
+- The console has to be in the format above, and tables in Breakpad's.
+- A lost line leaves its processor without names until its next `switch`. A lost load, unload or reset
+  does that to its context, on every processor, until its next `reset`. Nothing else is affected.
+- A guest doesn't see the hypervisor's modules. The hypervisor is a context like any other.
+- Stamps have no boot number, so a restart only shows when a line number repeats or goes back. If the
+  first lines after it are lost, names can come from the last boot's modules. **Name contexts by
+  boot,** as in `web@2`, to prevent that after every `switch`.
+- Lines have no checksum, so damage that leaves a line looking whole can give a wrong name. That may
+  be a changed digit in a load's base, or a `]` inside a context's name on a line with no address.
+  Two lines that ran together look like one if the second stamp is gone, or only `[cp` is left, or
+  its last bytes close a bracket in the first line's text. And a stamp that was split is believed if
+  it fits none of the three cases above.
+- The hypervisor has to print its lines in the order that it stamps them. A line that arrives after a
+  later load leaves its context uncertain until a `reset`, and one that arrives after a later line of
+  its own processor is taken for a restart.
+- Ordinary text can look like a damaged stamp. That costs its own line's names, and in the three
+  cases above, its processor's names until the next `switch`.
+
 ## What's proved, and what's tested
 The proofs start from parsed stamps and tables and the addresses that were found, and end at the
 bytes of each rewritten line. These are proved:
