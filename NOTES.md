@@ -1,11 +1,13 @@
 # Notes
 
 ## Open questions about the spec
-- **Should a `]` with no `[` count on more lines that have no address?** The test for a damaged stamp
-  is meant to stay as it is, but `[cpu0 #3 r1 ]witch db]` is meant to be lost, so it counts in just
-  that shape. `[cpu0 #3 r1 switch vm1]2]` is believed as a switch to `vm1`, which can give wrong
-  names. Counting it after any stamp that has no space after it would catch that, but would lose the
-  last line of a list that's indented with a tab.
+- **Does a color code between two return addresses count as a space?** The ticket says so "before and
+  after TEXT". It counts anywhere after it, so a backtrace that colors each address is read whole.
+- **Does a call "only repeat part of a kept one" if its LINE or FILE differs?** It does if it calls
+  the same function, as before, so that `--lines` never changes a name. Its caller gets the kept
+  call's place.
+- **Is an inlined call "left out" where no call one level up covers it?** It isn't printed there, and
+  gets no warning. It counts as left out, or its line would be printed beside another function.
 
 The owner has decided these, and README.md gives the limit that each sets:
 - The console's format and Breakpad's tables are right as they are, and so is what a lost line affects.
@@ -13,10 +15,12 @@ The owner has decided these, and README.md gives the limit that each sets:
 - Stamps get no boot number, and lines get no checksum. Users are told to name contexts by boot.
 - The hypervisor has to print its lines in the order that it stamps them.
 - Ordinary text can look like a damaged stamp, and README.md says what happens then.
+- The test for a damaged stamp is right as it stands, so `[cpu0 #3 r1 switch vm1]2]` is believed.
 
 ## Rules that must always hold
 1. An address is only named from a module that's loaded in its own context at that moment.
-2. The module's base, the function's start and the printed offset add up to the original address.
+2. The module's base, the function's start and the printed offset add up to the address that the
+   console printed, whether or not it's a return address.
 3. A table from another build never gives a name, and an address between functions gets none.
 4. Lost lines never cause a wrong name. What they may have changed stays uncertain until it's
    announced again, and other contexts keep their names. A restart or damage that doesn't show is
@@ -27,6 +31,11 @@ The owner has decided these, and README.md gives the limit that each sets:
 7. The text around a whole stamp never changes what any other line gets, apart from a second whole
    stamp and README.md's three cases of a stamp that may have been split.
 8. No address is named on a line that looks like two run together.
+9. A place is only printed beside the function that it belongs to, from the table that gave the name.
+10. With neither `--return-after` nor `--lines`, no answer or warning depends on what they read, and
+    they cost no time.
+
+For a return address, rules 1, 3 and 5 are about the byte before it.
 
 ## Other rules that a user would notice
 - A line number that repeats or goes back means that the hypervisor restarted, and everything is
@@ -50,10 +59,21 @@ The owner has decided these, and README.md gives the limit that each sets:
 - Text before the stamp, such as a logger's time, is allowed and is left alone.
 - An uncertain line is only marked if it has an address or an announcement.
 - Any number that looks like an address and falls in a module is named, even if it's really data.
-- A return address is looked up as it's printed, and isn't moved back into its call.
+- A return address is only moved back into its call if `--return-after` marks it. One that stays as
+  it is, such as `0x0`, still makes the next address a return address.
+- A word is ASCII letters, digits and `_`, and a color code is any terminal code that starts with
+  ESC `[`. A TEXT can't start or end inside either. It may hold any bytes, and start with a dash.
 - Names of modules and contexts are one word with no brackets, and their case matters. A build id is
   hex, in either case, and has to match in full.
-- `PUBLIC` symbols have no size, so they give no names. Source files and lines aren't printed.
+- `PUBLIC` symbols have no size, so they give no names.
+- A `FILE` record may come after the records that use it. Its PATH is the rest of its line, with any
+  spaces at its ends but not the CR of a CR LF, and is malformed if it's blank.
+- A LINE, a FILE or an id is malformed if it doesn't fit in 63 bits, or has a sign and isn't a FILE
+  of -1. So is a line record with a fifth field. One of size 0 covers nothing.
+- A line record whose place is unknown can still be the one that's kept of two that overlap.
+- With `--lines`, two tables for one build have to agree on the innermost place of each byte of a
+  function, and on the place of each inlined call that's kept. A place that only one knows is a
+  difference. How they number their files, and order or split their line records, isn't.
 - An offset counts from the start of its own `FUNC` record, even if others have the same name, as a
   function's hot and cold parts can.
 - If two functions overlap, or two inlined calls at one depth, the one that starts first is kept, or
@@ -65,5 +85,5 @@ The owner has decided these, and README.md gives the limit that each sets:
 - In a folder of tables, a link whose name ends in `.sym` is read as a table. It stops the run if
   it's broken, or leads to a folder or out of its own. Any other link is warned of, whatever it leads
   to, and even if it's also given with `--symbols`.
-- Only the records of a table that are used have to be UTF-8.
+- Only the records of a table that are used have to be UTF-8, and a PATH never has to be.
 - If no line had a stamp, there's a warning at the end.
