@@ -1,9 +1,14 @@
-// Finds the addresses in the text of a console line.
+// Finds the addresses in the text of a console line, and tells which are return addresses.
 
 pub data Address { value: u64, start: Int, end: Int }
 
+// Text that the console prints before a return address.
+pub type Marker = List<u8>
+
 const word_bytes = ascii_set_where(byte => byte is '0'..='9' | 'a'..='z' | 'A'..='Z' | '_')
 const code_parameters = ascii_set("0123456789:;<=>?")
+const code_start = "\u{1b}["
+const separators = ascii_set(" \t,")
 
 spec fn is_hex_for(digits: [u8], value: Int) -> Bool {
   digits.size > 0
@@ -23,6 +28,14 @@ fn parse(word: [u8]) -> u64? {
   if word.size == 16 { word.parse_digits_u64(16) } else { none }
 }
 
+// The last byte of a terminal code, such as a color's m, isn't part of the word after it.
+fn end_of_code(text: [u8], start: Size) -> Int {
+  require start + code_start.size <= text.size
+
+  end = text.skip(start + code_start.size, code_parameters)
+  if text.get(end) is some('@'..='~') { end + 1 } else { end }
+}
+
 // Returns the first word at or after `from` that's an address.
 pub fn find(text: [u8], from: Int) -> Address? {
   require 0 <= from <= text.size
@@ -39,14 +52,45 @@ pub fn find(text: [u8], from: Int) -> Address? {
       start = at
       at = text.skip(start, word_bytes)
       if parse(text[start..at]) is some(value) { return Address { value, start, end: at } }
-    } else if text[at..].starts_with("\u{1b}[") {
-      // The last byte of a terminal code, such as a color's m, isn't part of the word after it.
-      at = text.skip(at + 2, code_parameters)
-      if text.get(at) is some('@'..='~') { at += 1 }
+    } else if text[at..].starts_with(code_start) {
+      at = end_of_code(text, at)
     } else {
       at += 1
     }
   }
 
   none
+}
+
+// Returns where each of the text's return addresses starts.
+pub fn return_starts(text: [u8], markers: [Marker]) -> Set<Int> {
+  claim if markers.is_empty() { result.is_empty() }
+
+  var starts = Set<Int>()
+  if markers.is_empty() { return starts }
+
+  // For each position, whether an address there would be a return address. Words and terminal codes
+  // are stepped over whole, so a marker that starts or ends inside one has no effect.
+  var is_marked = List.filled(text.size + 1, false), at = 0
+  while at < text.size {
+    start = at
+    for marker in markers {
+      if text[start..].starts_with(marker) { is_marked[start + marker.size] = true }
+    }
+
+    if word_bytes.has(text[start]) {
+      at = text.skip(start, word_bytes)
+      if not is_marked[start] or parse(text[start..at]) is none { continue }
+      starts.add(start)
+    } else if text[start..].starts_with(code_start) {
+      at = end_of_code(text, start)
+    } else {
+      at += 1
+      if not separators.has(text[start]) { continue }
+    }
+
+    if is_marked[start] { is_marked[at] = true }
+  }
+
+  starts
 }
