@@ -1,5 +1,5 @@
 // Rewrites a console's lines, one after another.
-import ./addresses
+import ./addresses { Marker }
 import ./catalog { Catalog }
 import ./history { History }
 import ./machine { Doubt, Machine }
@@ -9,13 +9,13 @@ import ./stamps { Stamp, Stamped }
 import ./symbols { Module }
 import ./wording
 
-pub type Filter { catalog: Catalog, machine: Machine }
+pub type Filter { catalog: Catalog, markers: List<Marker>, machine: Machine }
 
-pub fn Filter.new(take catalog: Catalog) -> Filter {
-  claim identical(result.catalog, catalog)
+pub fn Filter.new(take catalog: Catalog, take markers: List<Marker> = []) -> Filter {
+  claim identical(result.catalog, catalog) and result.markers == markers
   claim every history: History { result.machine.agrees_with(history) }
 
-  Filter { catalog, machine: Machine.new() }
+  Filter { catalog, markers, machine: Machine.new() }
 }
 
 pub fn Filter.has_seen_stamp(self) -> Bool { not @machine.processors.is_empty() }
@@ -34,7 +34,7 @@ pub fn Filter.rewrite(edit self, lines: [u8], edit output: List<u8>) {
 }
 
 fn Filter.rewrite_line(edit self, line: [u8], edit output: List<u8>) {
-  claim identical(@catalog, old @catalog)
+  claim identical(@catalog, old @catalog) and @markers == old @markers
 
   // A line with no stamp passes through, and is otherwise the same as one that was lost.
   claim if stamps.find(line) returns none {
@@ -50,6 +50,7 @@ fn Filter.rewrite_line(edit self, line: [u8], edit output: List<u8>) {
   // that its context's modules give.
   claim if stamps.find(line) returns some(Stamped { stamp, text_start, looks_joined }) {
     text = line[text_start..]
+    return_starts = addresses.return_starts(text, @markers)
     match (old @machine).view_of(stamp) {
       :uncertain(doubt) => output == old output + line + wording.doubt_note(doubt, stamp, text)
       :certain(_) if looks_joined => output == old output + line + wording.joined_note(text)
@@ -57,7 +58,7 @@ fn Filter.rewrite_line(edit self, line: [u8], edit output: List<u8>) {
         and output
           == old output
             + line[..text_start]
-            + wording.for_text(@catalog, layout.modules.entries, text, 0)
+            + wording.for_text(@catalog, layout.modules.entries, text, return_starts, 0)
     }
   }
 
@@ -90,8 +91,10 @@ fn Filter.rewrite_line(edit self, line: [u8], edit output: List<u8>) {
         output.extend(" [uncertain: two lines may have run together]")
       }
     }
-    :certain(context) =>
-      name_addresses(@catalog, @machine.layouts[context].modules, text, edit output)
+    :certain(context) => {
+      return_starts = addresses.return_starts(text, @markers)
+      name_addresses(@catalog, @machine.layouts[context].modules, text, return_starts, edit output)
+    }
     :uncertain(doubt) => {
       output.extend(text)
       if stamped.stamp.announcement is not none or addresses.find(text, 0) is not none {
@@ -101,16 +104,24 @@ fn Filter.rewrite_line(edit self, line: [u8], edit output: List<u8>) {
   }
 }
 
-fn name_addresses(catalog: Catalog, modules: SpanMap<Module>, text: [u8], edit output: List<u8>) {
-  claim output == old output + wording.for_text(catalog, modules.entries, text, 0)
+fn name_addresses(
+  catalog: Catalog,
+  modules: SpanMap<Module>,
+  text: [u8],
+  return_starts: Set<Int>,
+  edit output: List<u8>,
+) {
+  claim output == old output + wording.for_text(catalog, modules.entries, text, return_starts, 0)
 
   var at = 0
   while addresses.find(text, at) is some(address) {
-    invariant output + wording.for_text(catalog, modules.entries, text, at)
-      == old output + wording.for_text(catalog, modules.entries, text, 0)
+    invariant output + wording.for_text(catalog, modules.entries, text, return_starts, at)
+      == old output + wording.for_text(catalog, modules.entries, text, return_starts, 0)
 
     output.extend(text[at..address.start])
-    resolve.write(catalog, modules, address.value, text[address.start..address.end], edit output)
+    is_return = return_starts.has(address.start)
+    original = text[address.start..address.end]
+    resolve.write(catalog, modules, address.value, is_return, original, edit output)
     at = address.end
   }
 

@@ -11,13 +11,17 @@ import ./filter { Filter }
 
 // Replaces the addresses in a hypervisor's console output with function names.
 data Options {
-  symbols: SymbolPaths,  // a Breakpad symbol table, or a folder with .sym files in or below it
-  log: cli.FileOrDash?,  // the console output, or else standard input
+  symbols: SymbolPaths,       // a Breakpad symbol table, or a folder with .sym files in or below it
+  return_after: MarkerTexts,  // text that return addresses follow, such as lr=
+  log: cli.FileOrDash?,       // the console output, or else standard input
 }
 
 type SymbolPaths = List<cli.File> where it.size > 0, "is needed at least once"
+type MarkerTexts = List<cli.AnyText> where it.all(marker => marker.text() != ""), "can't be empty"
 
-Options is cli.Cli { symbols as "-s --symbols PATH", log as "LOG" }
+Options is cli.Cli {
+  symbols as "-s --symbols PATH", return_after as "--return-after TEXT", log as "LOG"
+}
 
 type Failure = bad_input(Text) | output_lost(Text) | reader_left
 
@@ -112,7 +116,8 @@ fn write_lines(edit filter: Filter, lines: [u8]) {
 }
 
 fn run(options: Options) {
-  var filter = Filter.new(read_catalog(options.symbols))
+  markers = options.return_after.map(marker => system.raw_name_bytes(marker.text()))
+  var filter = Filter.new(read_catalog(options.symbols), markers)
   (_, received) = sockets.until_signal([:int, :term, :hup], 1s, () => {
     filter_console(edit filter, options.log?.path()) catch io.Error { reason: :canceled, .. } {}
   })

@@ -12,11 +12,22 @@ pub table Unnamed | reason: Str {
 
 pub type Symbol = named(function: read Function, offset: u64) | unnamed(Unnamed)
 
-pub data Location { module: read Module, module_offset: u64, symbol: Symbol }
+pub data Location {
+  module: read Module,
+  module_offset: u64,  // This leads to the address itself, as the symbol's offset does.
+  byte_offset: u64,    // This leads to the byte that was looked up.
+  symbol: Symbol,
+}
 
-// The symbol comes from a function that covers the offset, in a table for this very build. It has
-// no name only if there's no such function.
-spec fn is_right(symbol: Symbol, catalog: Catalog, module: Module, module_offset: u64) -> Bool {
+// The symbol comes from a function that covers the byte, in a table for this very build, and its
+// offset leads to the address. It has no name only if there's no such function.
+spec fn is_right(
+  symbol: Symbol,
+  catalog: Catalog,
+  module: Module,
+  module_offset: u64,
+  byte_offset: u64,
+) -> Bool {
   symbols = catalog.tables.get(module) else return symbol is :unnamed(:no_table | :wrong_build)
   match symbol {
     :named(function, offset) => symbols.module == module.name
@@ -24,44 +35,57 @@ spec fn is_right(symbol: Symbol, catalog: Catalog, module: Module, module_offset
       and any entry in symbols.functions.entries {
         identical(entry.value, function)
           and entry.span.first + offset == module_offset
-          and module_offset <= entry.span.last
+          and entry.span.first <= byte_offset <= entry.span.last
       }
     :unnamed(why) => why == :gap and every entry in symbols.functions.entries {
-      module_offset < entry.span.first or entry.span.last < module_offset
+      byte_offset < entry.span.first or entry.span.last < byte_offset
     }
   }
 }
 
-fn find_symbol(catalog: Catalog, module: Module, module_offset: u64) -> Symbol {
-  claim is_right(result, catalog, module, module_offset)
+fn find_symbol(catalog: Catalog, module: Module, module_offset: u64, byte_offset: u64) -> Symbol {
+  require byte_offset <= module_offset
+  claim is_right(result, catalog, module, module_offset, byte_offset)
 
   symbols = catalog.tables.get(module)
     else return :unnamed(if catalog.has_any_build(module.name) { :wrong_build } else { :no_table })
 
-  function = symbols.functions.find(module_offset) else return :unnamed(:gap)
+  function = symbols.functions.find(byte_offset) else return :unnamed(:gap)
   :named(function.value, module_offset - function.span.first)
 }
 
-// Returns none if the address isn't in any of the modules.
-pub fn locate(catalog: Catalog, modules: SpanMap<Module>, address: u64) -> Location? {
+// A return address points just past its call, so the byte before it is looked up. Returns none if
+// the byte isn't in any of the modules.
+pub fn locate(
+  catalog: Catalog,
+  modules: SpanMap<Module>,
+  address: u64,
+  is_return: Bool,
+) -> Location? {
+  spec wanted = wording.byte_for(address, is_return)
   claim (result is not none)
-    == any entry in modules.entries { entry.span.first <= address <= entry.span.last }
+    == any entry in modules.entries { entry.span.first <= wanted <= entry.span.last }
 
   // With `is_right`, this says that base + function's start + offset is the address.
   claim if result is some(location) {
     every entry in modules.entries {
-      if entry.span.first <= address <= entry.span.last {
+      if entry.span.first <= wanted <= entry.span.last {
         location.module == entry.value
           and entry.span.first + location.module_offset == address
-          and is_right(location.symbol, catalog, entry.value, location.module_offset)
+          and entry.span.first + location.byte_offset == wanted
+          and is_right(
+            location.symbol, catalog, entry.value, location.module_offset, location.byte_offset,
+          )
       }
     }
   }
 
-  loaded = try modules.find(address)
+  byte = if is_return { try address.checked_sub(1) } else { address }
+  loaded = try modules.find(byte)
   module_offset = address - loaded.span.first
-  symbol = find_symbol(catalog, loaded.value, module_offset)
-  Location { module: loaded.value, module_offset, symbol }
+  byte_offset = byte - loaded.span.first
+  symbol = find_symbol(catalog, loaded.value, module_offset, byte_offset)
+  Location { module: loaded.value, module_offset, byte_offset, symbol }
 }
 
 // Returns what's printed in place of the address, which was spelled as `original`.
@@ -69,14 +93,14 @@ pub fn Location.describe(self, original: Str) -> Text {
   claim if @symbol is :named(function, offset) {
     result
       == "{@module.name}!{function.name}+0x{offset.hex(1)}".bytes
-        + wording.inlining_note(function, @module_offset)
+        + wording.inlining_note(function, @byte_offset)
   }
 
   match @symbol {
     :unnamed(why) => "{original} ({@module.name}+0x{@module_offset.hex(1)}: {why.reason})"
     :named(function, offset) => {
       var text = "{@module.name}!{function.name}+0x{offset.hex(1)}"
-      callees = function.inlined_at(@module_offset)
+      callees = function.inlined_at(@byte_offset)
       if callees.is_empty() { return text }
 
       text.add(" (")
@@ -98,12 +122,14 @@ pub fn write(
   catalog: Catalog,
   modules: SpanMap<Module>,
   address: u64,
+  is_return: Bool,
   original: [u8],
   edit output: List<u8>,
 ) {
-  claim output == old output + wording.for_address(catalog, modules.entries, address, original)
+  claim output
+    == old output + wording.for_address(catalog, modules.entries, address, is_return, original)
 
-  if locate(catalog, modules, address) is some(location) {
+  if locate(catalog, modules, address, is_return) is some(location) {
     output.extend(location.describe(original.utf8() else panic("an address is ASCII")))
   } else {
     output.extend(original)

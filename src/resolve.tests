@@ -3,11 +3,11 @@ import ./spans { Span }
 import ./symbols { Build }
 
 // Describes an address, when the only module is this one, at 0x1000 to 0x10ff.
-fn described(name: Str, build: Str, address: u64) -> Text? {
+fn described(name: Str, build: Str, address: u64, is_return: Bool = false) -> Text? {
   catalog = catalog_of([net_table, disk_table])
   var modules = SpanMap<Module>()
   _ = modules.add(Span { first: 0x1000, last: 0x10ff }, Module { name, build: Build { id: build } })
-  (try locate(catalog, modules, address)).describe("ADDRESS")
+  (try locate(catalog, modules, address, is_return)).describe("ADDRESS")
 }
 
 test "an address is named by its function and its offset in it, under either id of the build" {
@@ -36,4 +36,15 @@ test "a table for another build or another module gives no name" {
   expect described("net", each("a", "aaa", "bb"), 0x1010)
     == "ADDRESS (net+0x10: symbols are for another build)"
   expect described("usb", "aa", 0x1010) == "ADDRESS (usb+0x10: no symbols)"
+}
+
+fn returned_to(address: u64) -> Text? { described("net", "aa", address, is_return: true) }
+
+test "a return address is named by the byte before it, with an offset that leads to itself" {
+  expect returned_to(0x1000) is none
+  expect returned_to(0x1010) == "ADDRESS (net+0x10: not in a function)"
+  expect returned_to(0x1018) == "net!poll+0x8"
+  expect returned_to(0x1020) == "net!poll+0x10 (receive inlined in poll)"
+  expect returned_to(0x1030) == "net!poll+0x20"
+  expect returned_to(0x1100) == "net!send+0xc0"
 }

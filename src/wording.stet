@@ -6,12 +6,12 @@ import ./spans { Entry, SpanMap }
 import ./stamps { Stamp }
 import ./symbols { Callee, Function, Module }
 
-pub spec fn covering<T: Copy>(entries: [Entry<T>], address: u64) -> Entry<T>? {
+pub spec fn covering<T: Copy>(entries: [Entry<T>], address: Int) -> Entry<T>? {
   entries.first_where(entry => entry.span.first <= address <= entry.span.last)
 }
 
 // The inlined functions that the offset is in, from the outermost in.
-pub spec fn callees_at(levels: [SpanMap<Callee>], offset: u64) -> [Callee] {
+pub spec fn callees_at(levels: [SpanMap<Callee>], offset: Int) -> [Callee] {
   claim result.size <= levels.size
 
   deepest = levels.last() else return []
@@ -25,10 +25,15 @@ pub spec fn innermost_first(callees: [Callee]) -> [u8] {
   innermost_first(callees[1..]) + "{outermost.value} inlined in "
 }
 
-pub spec fn inlining_note(function: Function, offset: u64) -> [u8] {
+pub spec fn inlining_note(function: Function, offset: Int) -> [u8] {
   callees = callees_at(function.inline_levels, offset)
   if callees.is_empty() { return [] }
   " (".bytes + innermost_first(callees) + "{function.name})"
+}
+
+// The byte that decides an address's name. It's -1 for a return address of 0, which nothing covers.
+pub spec fn byte_for(address: u64, is_return: Bool) -> Int {
+  if is_return { Int(address) - 1 } else { Int(address) }
 }
 
 // What an address becomes, if it was spelled as `original` and its context has these modules.
@@ -36,9 +41,11 @@ pub spec fn for_address(
   catalog: Catalog,
   modules: [Entry<Module>],
   address: u64,
+  is_return: Bool,
   original: [u8],
 ) -> [u8] {
-  module = covering(modules, address) else return original
+  byte = byte_for(address, is_return)
+  module = covering(modules, byte) else return original
   name = module.value.name
   from_base: u64 = address - module.span.first
   unnamed = original + " ({name}+0x{from_base.hex(1)}: "
@@ -47,21 +54,30 @@ pub spec fn for_address(
     return unnamed + if has_other_build { "symbols are for another build)" } else { "no symbols)" }
   }
 
+  byte_offset = byte - module.span.first
   function =
-    covering(symbols.functions.entries, from_base) else return unnamed + "not in a function)"
+    covering(symbols.functions.entries, byte_offset) else return unnamed + "not in a function)"
   offset: u64 = from_base - function.span.first
-  "{name}!{function.value.name}+0x{offset.hex(1)}".bytes + inlining_note(function.value, from_base)
+  "{name}!{function.value.name}+0x{offset.hex(1)}".bytes
+    + inlining_note(function.value, byte_offset)
 }
 
 // What a certain line's text becomes, from this position on. Only its addresses change.
-pub spec fn for_text(catalog: Catalog, modules: [Entry<Module>], text: [u8], from: Int) -> [u8] {
+pub spec fn for_text(
+  catalog: Catalog,
+  modules: [Entry<Module>],
+  text: [u8],
+  return_starts: Set<Int>,
+  from: Int,
+) -> [u8] {
   require 0 <= from <= text.size <= 1 << 48
   decreases text.size - from
 
   address = addresses.find(text, from) else return text[from..]
+  is_return = return_starts.has(address.start)
   text[from..address.start]
-    + for_address(catalog, modules, address.value, text[address.start..address.end])
-    + for_text(catalog, modules, text, address.end)
+    + for_address(catalog, modules, address.value, is_return, text[address.start..address.end])
+    + for_text(catalog, modules, text, return_starts, address.end)
 }
 
 // What's added to the end of an uncertain line.
@@ -90,14 +106,18 @@ pub proof fn printed_offset_adds_up(
   module: Entry<Module>,
   function: Entry<Function>,
   address: u64,
+  is_return: Bool,
   original: [u8],
 ) {
-  require modules.entries.has(module), module.span.first <= address <= module.span.last
+  require modules.entries.has(module)
+  require module.span.first <= byte_for(address, is_return) <= module.span.last
   require catalog.tables.get(module.value) is some(symbols)
     and symbols.functions.entries.has(function)
-  require function.span.first <= address - module.span.first <= function.span.last
+  require function.span.first
+    <= byte_for(address, is_return) - module.span.first
+    <= function.span.last
 
-  claim for_address(catalog, modules.entries, address, original)
+  claim for_address(catalog, modules.entries, address, is_return, original)
         .strip_prefix("{module.value.name}!{function.value.name}+0x")
       is some(rest)
     and module.span.first + function.span.first + value_of_digits(rest.cut(' ').0, 16) == address
@@ -106,10 +126,11 @@ pub proof fn printed_offset_adds_up(
   offset: u64 = from_base - function.span.first
   heading = "{module.value.name}!{function.value.name}+0x".bytes
   digits = offset.hex(1).bytes
-  note = inlining_note(function.value, from_base)
+  note = inlining_note(function.value, byte_for(address, is_return) - module.span.first)
 
   // The digits run to the end of the text, or to the space that starts the note.
-  prove for_address(catalog, modules.entries, address, original) == heading + digits + note
+  prove for_address(catalog, modules.entries, address, is_return, original)
+    == heading + digits + note
   word_reads_back(heading, digits, note)
 }
 

@@ -1,0 +1,95 @@
+// These tests run the real main with --return-after and --lines.
+import server/scenarios { CommandResult, run_command }
+import ./main
+
+const web_boot = "[cpu0 #1 r0 switch web]\n[cpu0 #2 r1 load net.ko 0xc0000000 0x1000 a11ce5]\n"
+
+const net_table = """
+  MODULE Linux x86_64 A11CE5 net.ko
+  FILE 0 net/poll.c
+  FUNC 100 80 0 net_poll
+  100 10 41 0
+  110 70 42 0
+  FUNC 180 20 0 net_drop
+  180 20 60 0
+  FUNC fc0 40 0 net_last
+  fc0 40 90 0
+  """
+
+// Runs the tool on these tables, and leaves the boot's lines out of what it printed.
+fn run_after(boot: Str, tables: [[u8]], options: Str, lines: [u8]) -> CommandResult {
+  var done = CommandResult {}
+  scenarios.run(main.main, autostart: false, () => {
+    for index, contents in tables { scenarios.write_file("syms/{index}.sym", contents) }
+    done = run_command("-s syms {options}", input: concat([boot, lines]))
+  })
+
+  if done.exit_code != 0 { return done }
+  CommandResult { ..done, stdout: done.stdout.strip_prefix(boot) else panic("a boot is unchanged") }
+}
+
+test "an address is a return address just after a TEXT or another one" with scenarios {
+  lines = """
+    [cpu0 #3 r1] elr=0xc0000180 lr=0xc0000180 pc=0xc0000180 LR=0xc0000180
+    [cpu0 #4 r1] 0xc0000180 bt: 0xc0000180,\t0x0 0x5 0xc0000180 sp 0xc0000180
+    [cpu0 #5 r1] \u{1b}[1mlr=\u{1b}[0m0xc0000180 lr=none 0xc0000180 bt:
+    bt: [cpu0 #6 r1] 0xc0000180
+    """
+  named = """
+    [cpu0 #3 r1] elr=net.ko!net_drop+0x0 lr=net.ko!net_poll+0x80 pc=net.ko!net_drop+0x0 LR=net.ko!net_drop+0x0
+    [cpu0 #4 r1] net.ko!net_drop+0x0 bt: net.ko!net_poll+0x80,\t0x0 0x5 net.ko!net_poll+0x80 sp net.ko!net_drop+0x0
+    [cpu0 #5 r1] \u{1b}[1mlr=\u{1b}[0mnet.ko!net_poll+0x80 lr=none net.ko!net_drop+0x0 bt:
+    bt: [cpu0 #6 r1] net.ko!net_drop+0x0
+    """
+  expect run_after(web_boot, [net_table], "--return-after lr= --return-after bt:", lines)
+    == CommandResult { stdout: named }
+}
+
+test "the byte before a return address decides its module and its function" with scenarios {
+  lines = """
+    [cpu0 #3 r2 load disk.ko 0xc0001000 0x1000 d15c02]
+    [cpu0 #4 r3 load top 0xfffffffffffff000 0x1000 aa]
+    [cpu0 #5 r4 load low 0x0 0x1000 bb]
+    [cpu0 #6 r4] from 0xc0000100
+    [cpu0 #7 r4] from 0xc00001a0
+    [cpu0 #8 r4] at 0xc0001000 from 0xc0001000
+    [cpu0 #9 r4] from 0xc0002000
+    [cpu0 #10 r4] from 0xc0000000 from 0x0
+    """
+  named = """
+    [cpu0 #3 r2 load disk.ko 0xc0001000 0x1000 d15c02]
+    [cpu0 #4 r3 load top 0xfffffffffffff000 0x1000 aa]
+    [cpu0 #5 r4 load low 0x0 0x1000 bb]
+    [cpu0 #6 r4] from 0xc0000100 (net.ko+0x100: not in a function)
+    [cpu0 #7 r4] from net.ko!net_drop+0x20
+    [cpu0 #8 r4] at 0xc0001000 (disk.ko+0x0: no symbols) from net.ko!net_last+0x40
+    [cpu0 #9 r4] from 0xc0002000 (disk.ko+0x1000: no symbols)
+    [cpu0 #10 r4] from 0xc0000000 from 0x0
+    """
+  expect run_after(web_boot, [net_table], "--return-after from", lines)
+    == CommandResult { stdout: named }
+}
+
+test "a line that's uncertain keeps its return addresses" with scenarios {
+  (line, doubt) = each(
+    ("[cpu0 #4 r1] lr=0xc0000180", "cpu0's context is unknown"),
+    ("[cpu0 #3 r2] lr=0xc0000180", "web's modules are unknown"),
+    ("[cpu0 #3 r1] lr=0xc0000180]", "two lines may have run together"),
+  )
+  expect run_after(web_boot, [net_table], "--return-after lr=", line)
+    == CommandResult { stdout: "{line} [uncertain: {doubt}]" }
+}
+
+test "a TEXT may start with a dash, and isn't looked for in a stamp or a name" with scenarios {
+  options = "--return-after '->' --return-after ']' --return-after net_drop+0x0"
+  line = "[cpu0 #3 r1] 0xc0000180 0xc0000180->0xc0000180"
+  expect run_after(web_boot, [net_table], options, line).stdout
+    == "[cpu0 #3 r1] net.ko!net_drop+0x0 net.ko!net_drop+0x0->net.ko!net_poll+0x80"
+}
+
+test "an empty TEXT is a wrong option" with scenarios {
+  options = each("--return-after ''", "--return-after lr= --return-after=")
+  done = run_after(web_boot, [net_table], options, "")
+  expect done.exit_code == 2 and done.stdout == ""
+  expect done.stderr.contains("--return-after") and done.stderr.contains("can't be empty")
+}
