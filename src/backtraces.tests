@@ -93,3 +93,36 @@ test "an empty TEXT is a wrong option" with scenarios {
   expect done.exit_code == 2 and done.stdout == ""
   expect done.stderr.contains("--return-after") and done.stderr.contains("can't be empty")
 }
+
+const host_boot = "[cpu0 #1 r0 switch host]\n[cpu0 #2 r1 load hv 0xa0000000 0x8000 5eed01]\n"
+const hv_header = """
+  MODULE Linux x86_64 5EED01 hv
+  INLINE_ORIGIN 0 outer
+  INLINE_ORIGIN 1 inner
+  FILE 0 f.c
+  FILE 1 outer.h
+  FUNC 0 40 0 f
+
+  """
+
+// What follows the stamp, when a line has the address at this offset in hv.
+fn with_lines(records: Str, offset: Int) -> Text? {
+  line = "[cpu0 #3 r1] 0xa000{offset.hex(4)}"
+  done = run_after(host_boot, [hv_header + records], "--lines", line)
+  done.stdout.strip_prefix("[cpu0 #3 r1] ")
+}
+
+test "each caller gets the place of the call that it made" with scenarios {
+  expect with_lines("INLINE 0 5 0 0 10 8\nINLINE 1 6 1 1 12 2", 0x12)
+    == "hv!f+0x12 (inner inlined in outer at outer.h:6 inlined in f at f.c:5)"
+}
+
+test "a caller's unknown place is omitted, and the others are printed" with scenarios {
+  expect with_lines("INLINE 0 5 0 0 10 8\nINLINE 1 {each("0 1", "6 -1", "6 2")} 1 12 2", 0x12)
+    == "hv!f+0x12 (inner inlined in outer inlined in f at f.c:5)"
+}
+
+test "a call that's repeated from another place keeps its own calls" with scenarios {
+  expect with_lines("INLINE 0 5 0 0 10 8\nINLINE 0 9 0 0 10 4\nINLINE 1 6 1 1 12 2", 0x12)
+    == "hv!f+0x12 (inner inlined in outer at outer.h:6 inlined in f at f.c:5)"
+}

@@ -1,11 +1,12 @@
 // Reads a symbol table in Breakpad's text format.
 import ./spans { Entry, Span, SpanMap }
-import ./symbols { Build, Callee, Function, Table }
+import ./symbols { Build, Call, Callee, Function, Place, SourcePath, Table }
 
 pub table Problem | message: Str {
   no_module       | "expected MODULE OS ARCH BUILD NAME"
   second_module   | "a table can have only one MODULE"
   bad_code_id     | "expected INFO CODE_ID BUILD"
+  bad_file        | "expected FILE ID PATH, with a new ID"
   bad_function    | "expected FUNC START SIZE PARAMETERS NAME"
   bad_origin      | "expected INLINE_ORIGIN ID NAME, with a new ID"
   bad_inline      | "expected INLINE DEPTH LINE FILE ORIGIN, and then pairs of START SIZE"
@@ -39,37 +40,71 @@ fn Fields.name(self) -> Str? {
   if @rest.is_empty() { none } else { @rest }
 }
 
+// A place as a record gives it, since its FILE record may come later.
+data DraftPlace { line: Int, file: Int }
+
+const no_place = DraftPlace { line: 0, file: -1 }
+
+fn DraftPlace.parse(line: Str, file: Str) -> DraftPlace? {
+  DraftPlace {
+    line: try line.parse_digits(10),
+    file: if file == "-1" { -1 } else { try file.parse_digits(10) },
+  }
+}
+
+fn DraftPlace.finish(self, files: Map<Int, SourcePath>) -> Place? {
+  if @line == 0 { return none }
+  Place { path: try files.get(@file), line: @line }
+}
+
+data DraftCall { callee: Callee, site: DraftPlace }
+
 type DraftFunction {
   span: Span?,  // This is none if the function has no code.
   name: Text,
-  inline_levels: List<List<Entry<Callee>>> = [],
+  inline_levels: List<List<Entry<DraftCall>>> = [],
 }
 
 // A table whose lines are still being read.
 type Draft {
   module: Text,
   builds: List<Build>,
+  reads_places: Bool,
+  files: Map<Int, SourcePath> = Map(),
   origins: Map<Int, Callee> = Map(),
   functions: List<DraftFunction> = [],
 }
 
-fn Draft.from_header(line: Str) -> Draft? {
+fn Draft.from_header(line: Str, reads_places: Bool) -> Draft? {
   var fields = Fields { rest: try line.strip_prefix("MODULE ") }
   _system = fields.word()
   _architecture = fields.word()
   build = try Build.parse(fields.word())
-  Draft { module: try fields.name(), builds: [build] }
+  Draft { module: try fields.name(), builds: [build], reads_places }
 }
 
-// These records may hold any bytes, as a source file's path can.
-fn is_unused(record: [u8]) -> Bool {
+// Only the records that are read as text have to be UTF-8.
+fn Draft.add_line(edit self, bytes: [u8]) {
+  record = bytes.trim_end()
+  if record.is_empty() { return }
+
   (kind, rest) = record.cut(' ')
   match kind {
     // A PUBLIC symbol has no size, so nothing says that an address after it isn't in a gap.
-    "PUBLIC" | "FILE" | "STACK" => true
-    "INFO" => not (rest is some(fields) and fields.cut(' ').0 == "CODE_ID")
-    else => false
+    "PUBLIC" | "STACK" => {}
+    "INFO" if not (rest is some(fields) and fields.cut(' ').0 == "CODE_ID") => {}
+    "FILE" => if @reads_places { @add_file(bytes) }
+    else => @add_record(record.utf8() else fail Problem.not_utf8)
   }
+}
+
+// The line isn't trimmed, since a path may end in a space.
+fn Draft.add_file(edit self, line: [u8]) {
+  fields = (line.strip_suffix("\r") else line).strip_prefix("FILE ") else fail Problem.bad_file
+  (digits, some(path)) = fields.cut(' ') else fail Problem.bad_file
+  id = digits.parse_digits(10) else fail Problem.bad_file
+  if path.trim().is_empty() or @files.has(id) { fail Problem.bad_file }
+  @files[id] = Frozen.of(copy path)
 }
 
 fn Draft.add_record(edit self, line: Str) {
@@ -110,8 +145,14 @@ fn Draft.add_origin(edit self, edit fields: Fields) {
 // the addresses say which call is inside which.
 fn Draft.add_inline(edit self, edit fields: Fields) {
   depth = fields.decimal() else fail Problem.bad_inline
-  _call_line = fields.word()
-  _call_file = fields.word()
+  line = fields.word()
+  file = fields.word()
+  site = if @reads_places {
+    DraftPlace.parse(line, file) else fail Problem.bad_inline
+  } else {
+    no_place
+  }
+
   origin = fields.decimal() else fail Problem.bad_inline
   callee = @origins.get(origin) else fail Problem.unknown_origin
 
@@ -123,7 +164,7 @@ fn Draft.add_inline(edit self, edit fields: Fields) {
     size = fields.hex() else fail Problem.bad_inline
     if size > 0 {
       span = Span.sized(start, size) else fail Problem.bad_inline
-      level.push(Entry { span, value: callee })
+      level.push(Entry { span, value: DraftCall { callee, site } })
     }
 
     if fields.rest.is_empty() { return }
@@ -149,13 +190,13 @@ fn overlaps_any(spans: [Span], span: Span) -> Bool {
 }
 
 // Returns the addresses of the calls that were left out, in order and apart. A call that only
-// repeats part of a kept one doesn't count.
-fn left_out(calls: [Entry<Callee>], kept: SpanMap<Callee>) -> List<Span> {
+// repeats part of a kept one doesn't count, whatever its site, so that places never change a name.
+fn left_out(calls: [Entry<DraftCall>], kept: SpanMap<Call>) -> List<Span> {
   var spans = List<Span>()
   for call in calls.sorted_by(call => call.span.first) {
     if kept.find(call.span.first) is some(same)
         and same.span.has(call.span.last)
-        and same.value == call.value {
+        and same.value.callee == call.value.callee {
       continue
     }
 
@@ -170,12 +211,21 @@ fn left_out(calls: [Entry<Callee>], kept: SpanMap<Callee>) -> List<Span> {
 }
 
 // Where a call is left out, the deeper ones go too, or they could be listed under the wrong caller.
-fn nest(levels: [List<Entry<Callee>>], edit overlap_count: Int) -> List<SpanMap<Callee>> {
-  var nested = List<SpanMap<Callee>>(), disputed = List<Span>()
+fn nest(
+  levels: [List<Entry<DraftCall>>],
+  files: Map<Int, SourcePath>,
+  edit overlap_count: Int,
+) -> List<SpanMap<Call>> {
+  var nested = List<SpanMap<Call>>(), disputed = List<Span>()
   for calls in levels {
-    var undisputed = List<Entry<Callee>>()
+    var undisputed = List<Entry<Call>>()
     for call in calls {
-      if overlaps_any(disputed, call.span) { overlap_count += 1 } else { undisputed.push(call) }
+      if overlaps_any(disputed, call.span) {
+        overlap_count += 1
+      } else {
+        value = Call { callee: call.value.callee, site: call.value.site.finish(files) }
+        undisputed.push(Entry { span: call.span, value })
+      }
     }
 
     kept = without_overlaps(undisputed, edit overlap_count)
@@ -190,7 +240,7 @@ fn Draft.finish(take self) -> Parsed {
   var entries = List<Entry<Function>>(), overlap_count = 0
   for function in take @functions {
     span = function.span else continue
-    inline_levels = nest(function.inline_levels, edit overlap_count)
+    inline_levels = nest(function.inline_levels, @files, edit overlap_count)
     entries.push(Entry { span, value: Function { name: function.name, inline_levels } })
   }
 
@@ -198,17 +248,16 @@ fn Draft.finish(take self) -> Parsed {
   Parsed { symbols: Table { module: @module, builds: @builds, functions }, overlap_count }
 }
 
-pub fn parse(contents: [u8]) -> Parsed {
+// Unless it `reads_places`, it doesn't look at them at all, and they're all unknown.
+pub fn parse(contents: [u8], reads_places: Bool = false) -> Parsed {
   var draft: Draft? = none, line_number = 0
   for bytes in contents.split('\n') {
     line_number += 1
-    record = bytes.trim_end()
-    if draft is not none and (record.is_empty() or is_unused(record)) { continue }
-    line = record.utf8() else fail BadTable { line_number, problem: :not_utf8 }
     if edit draft is some(started) {
-      started.add_record(line) catch problem { fail BadTable { line_number, problem } }
+      started.add_line(bytes) catch problem { fail BadTable { line_number, problem } }
     } else {
-      draft = Draft.from_header(line) else break
+      line = bytes.trim_end().utf8() else fail BadTable { line_number, problem: :not_utf8 }
+      draft = Draft.from_header(line, reads_places) else break
     }
   }
 

@@ -44,7 +44,7 @@ const origins = "INLINE_ORIGIN 0 outer\nINLINE_ORIGIN 1 inner(int, int)\nINLINE_
 fn inlined_at(records: Str, offset: u64) -> List<Text> {
   symbols = parse(header + origins + records).symbols
   function = symbols.functions.find(offset) else panic("the offset is in a function")
-  function.value.inlined_at(offset).map(callee => callee.value)
+  function.value.inlined_at(offset).map(call => call.callee.value)
 }
 
 test "inlined calls nest by depth, whether they're listed as a tree or by depth" {
@@ -75,8 +75,8 @@ test "a table has to start with its module" {
   expect parse(contents) fails BadTable { line_number: 1, problem: :no_module }
 }
 
-fn problem_in(record: [u8]) -> Problem? {
-  _ = parse(concat([header, origins, "FUNC 0 8 0 f\n", record])) catch e {
+fn problem_in(record: [u8], reads_places: Bool = false) -> Problem? {
+  _ = parse(concat([header, origins, "FUNC 0 8 0 f\n", record]), reads_places) catch e {
     expect e.line_number == 6
     return e.problem
   }
@@ -153,17 +153,17 @@ test "an inlined call that's listed twice keeps its own calls" {
   expect inlined_at(records, 0x10) == ["outer", "inner(int, int)"]
 }
 
-data Call { caller: Int?, depth: Int, span: Span }
+data DrawnCall { caller: Int?, depth: Int, span: Span }
 
 // Each call goes in the function or in an earlier call, and lies within its caller.
-fn call_tree(choices: [(Small, Range)]) -> List<Call> {
-  var calls = List<Call>()
+fn call_tree(choices: [(Small, Range)]) -> List<DrawnCall> {
+  var calls = List<DrawnCall>()
   for (choice, range) in choices {
     index = Int(choice) % (calls.size + 1)
     caller = calls.get(index)
     room = caller?.span else Span { first: 0, last: 23 }
     first = room.first + u64(range.start) % (room.last - room.first + 1)
-    calls.push(Call {
+    calls.push(DrawnCall {
       caller: caller.map(_ => index),
       depth: (caller?.depth else -1) + 1,
       span: Span { first, last: min(first + range.size, room.last) },
@@ -174,7 +174,7 @@ fn call_tree(choices: [(Small, Range)]) -> List<Call> {
 }
 
 // Neither it nor any of its callers overlaps another call of the same depth.
-fn is_undisputed(calls: [Call], index: Int) -> Bool {
+fn is_undisputed(calls: [DrawnCall], index: Int) -> Bool {
   call = calls[index]
   calls.count(other => other.depth == call.depth and other.span.overlaps(call.span)) == 1
     and if call.caller is some(caller) { is_undisputed(calls, caller) } else { true }
@@ -207,4 +207,26 @@ test "a record that isn't used changes nothing, whatever bytes it holds" (bytes:
   start = each("FILE 0 ", "PUBLIC 10 0 ", "STACK ", "INFO GENERATOR ")
   record = concat([start, bytes.filter(byte => byte != '\n')])
   expect parse(concat([header, record, "\nFUNC 0 8 0 f"])) == parse(header + "FUNC 0 8 0 f")
+}
+
+fn expect_only_places_refuse(record: [u8], problem: Problem) {
+  expect problem_in(record, reads_places: true) == problem
+  expect problem_in(record) is none
+}
+
+test "a malformed FILE only matters if places are read" {
+  record = each("FILE", "FILE 0", "FILE 0  \r", "FILE x a.c", "FILE -1 a.c", "FILE  0 a.c")
+  expect_only_places_refuse(record, :bad_file)
+}
+
+test "a repeated FILE id only matters if places are read" {
+  contents = header + "FILE 1 a.c\nFILE {each("1 a.c", "01 b.c")}"
+  expect parse(contents, reads_places: true) fails BadTable { line_number: 3, problem: :bad_file }
+  expect parse(contents) == parse(header)
+}
+
+const bad_places: List<Text> = ["x 0", "-1 0", "+5 0", " 0", "5 a", "5 -2", "5 -0", "5 "]
+
+test "an INLINE's malformed LINE or FILE only matters if places are read" {
+  expect_only_places_refuse("INLINE 0 {each(bad_places)} 0 0 2", :bad_inline)
 }

@@ -139,7 +139,8 @@ fn Hypervisor.print_joined(edit self, edit rng: random.Rng, text: Str) -> (List<
 test "whichever lines are lost, each line is named truly or marked as uncertain" (seed: u64) {
   loss_percent = each(0, 3, 30)
   restart_percent = each(0, 2)
-  var rng = random.new(seed), filter = Filter.new(catalog_of(tables.map(contents => contents[..])))
+  var rng = random.new(seed)
+  var filter = Filter.new(catalog_of(tables.map(contents => contents.bytes)))
   var hypervisor = Hypervisor {}
   for _ in 0..300 {
     cpu_id = rng.below(3)

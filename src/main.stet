@@ -13,6 +13,7 @@ import ./filter { Filter }
 data Options {
   symbols: SymbolPaths,       // a Breakpad symbol table, or a folder with .sym files in or below it
   return_after: MarkerTexts,  // text that return addresses follow, such as lr=
+  lines: Bool,                // print each function's source file and line
   log: cli.FileOrDash?,       // the console output, or else standard input
 }
 
@@ -25,8 +26,8 @@ Options is cli.Cli {
 
 type Failure = bad_input(Text) | output_lost(Text) | reader_left
 
-fn add_table(edit catalog: Catalog, path: Path) {
-  parsed = breakpad.parse(io.read(path)) catch breakpad.BadTable(bad) {
+fn add_table(edit catalog: Catalog, path: Path, reads_places: Bool) {
+  parsed = breakpad.parse(io.read(path), reads_places) catch breakpad.BadTable(bad) {
     fail Failure.bad_input("{path.text()}:{bad.line_number}: {bad.problem.message}")
   }
 
@@ -44,7 +45,12 @@ fn add_table(edit catalog: Catalog, path: Path) {
 }
 
 // `skipped_links` has those that were warned of, since the folders that are given may overlap.
-fn add_folder(edit catalog: Catalog, folder: Path, edit skipped_links: Set<Text>) {
+fn add_folder(
+  edit catalog: Catalog,
+  folder: Path,
+  reads_places: Bool,
+  edit skipped_links: Set<Text>,
+) {
   var entries = List<io.WalkEntry>()
   for entry in io.walk(folder, _ => true) {
     if entry.name.ends_with(".sym") and entry.stat.kind != :folder {
@@ -60,18 +66,19 @@ fn add_folder(edit catalog: Catalog, folder: Path, edit skipped_links: Set<Text>
   }
 
   for entry in entries {
-    add_table(edit catalog, folder.inside(entry.name) else panic("a walk stays in its folder"))
+    path = folder.inside(entry.name) else panic("a walk stays in its folder")
+    add_table(edit catalog, path, reads_places)
   }
 }
 
-fn read_catalog(sources: [cli.File]) -> Catalog {
+fn read_catalog(sources: [cli.File], reads_places: Bool) -> Catalog {
   var catalog = Catalog.new(), skipped_links = Set<Text>()
   for source in sources {
     path = source.path()
     if io.stat(path)?.kind == :folder {
-      add_folder(edit catalog, path, edit skipped_links)
+      add_folder(edit catalog, path, reads_places, edit skipped_links)
     } else {
-      add_table(edit catalog, path)
+      add_table(edit catalog, path, reads_places)
     }
   }
 
@@ -117,7 +124,7 @@ fn write_lines(edit filter: Filter, lines: [u8]) {
 
 fn run(options: Options) {
   markers = options.return_after.map(marker => system.raw_name_bytes(marker.text()))
-  var filter = Filter.new(read_catalog(options.symbols), markers)
+  var filter = Filter.new(read_catalog(options.symbols, options.lines), markers)
   (_, received) = sockets.until_signal([:int, :term, :hup], 1s, () => {
     filter_console(edit filter, options.log?.path()) catch io.Error { reason: :canceled, .. } {}
   })

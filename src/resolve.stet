@@ -1,7 +1,7 @@
 // Works out what an address means, given one context's modules.
 import ./catalog { Catalog }
 import ./spans { SpanMap }
-import ./symbols { Function, Module }
+import ./symbols { Function, Module, Place }
 import ./wording
 
 pub table Unnamed | reason: Str {
@@ -88,31 +88,56 @@ pub fn locate(
   Location { module: loaded.value, module_offset, byte_offset, symbol }
 }
 
-// Returns what's printed in place of the address, which was spelled as `original`.
-pub fn Location.describe(self, original: Str) -> Text {
+fn write_with_place(name: Str, place: Place?, edit output: List<u8>) {
+  claim output == old output + wording.with_place(name, place)
+
+  output.extend(name)
+  known = place else return
+  output.extend(" at ")
+  output.extend(known.path.value)
+  output.extend(":{known.line}")
+}
+
+// Adds the functions that the byte is in, from the innermost out, each with its place.
+fn write_source_note(function: Function, byte_offset: u64, edit output: List<u8>) {
+  claim output == old output + wording.source_note(function, byte_offset)
+
+  calls = function.inlined_at(byte_offset)
+  if calls.is_empty() { return }
+
+  output.extend(" (")
+  spec opening = output
+  var place: Place? = none
+  for depth, call in reverse calls {
+    invariant output == opening + wording.innermost_first(calls[depth..])
+    invariant place == wording.place_of(calls[depth..])
+
+    write_with_place(call.callee.value, place, edit output)
+    output.extend(" inlined in ")
+    place = call.site
+  }
+
+  write_with_place(function.name, place, edit output)
+  output.push(')')
+}
+
+// Adds what's printed in place of the address, which was spelled as `original`.
+pub fn Location.describe(self, original: [u8], edit output: List<u8>) {
   claim if @symbol is :named(function, offset) {
-    result
-      == "{@module.name}!{function.name}+0x{offset.hex(1)}".bytes
-        + wording.inlining_note(function, @byte_offset)
+    output
+      == old output
+        + "{@module.name}!{function.name}+0x{offset.hex(1)}"
+        + wording.source_note(function, @byte_offset)
   }
 
   match @symbol {
-    :unnamed(why) => "{original} ({@module.name}+0x{@module_offset.hex(1)}: {why.reason})"
+    :unnamed(why) => {
+      output.extend(original)
+      output.extend(" ({@module.name}+0x{@module_offset.hex(1)}: {why.reason})")
+    }
     :named(function, offset) => {
-      var text = "{@module.name}!{function.name}+0x{offset.hex(1)}"
-      callees = function.inlined_at(@byte_offset)
-      if callees.is_empty() { return text }
-
-      text.add(" (")
-      spec opening = text
-      for depth, callee in reverse callees {
-        invariant text == opening.bytes + wording.innermost_first(callees[depth..])
-
-        text.add("{callee.value} inlined in ")
-      }
-
-      text.add("{function.name})")
-      text
+      output.extend("{@module.name}!{function.name}+0x{offset.hex(1)}")
+      write_source_note(function, @byte_offset, edit output)
     }
   }
 }
@@ -130,7 +155,7 @@ pub fn write(
     == old output + wording.for_address(catalog, modules.entries, address, is_return, original)
 
   if locate(catalog, modules, address, is_return) is some(location) {
-    output.extend(location.describe(original.utf8() else panic("an address is ASCII")))
+    location.describe(original, edit output)
   } else {
     output.extend(original)
   }

@@ -7,7 +7,9 @@ fn described(name: Str, build: Str, address: u64, is_return: Bool = false) -> Te
   catalog = catalog_of([net_table, disk_table])
   var modules = SpanMap<Module>()
   _ = modules.add(Span { first: 0x1000, last: 0x10ff }, Module { name, build: Build { id: build } })
-  (try locate(catalog, modules, address, is_return)).describe("ADDRESS")
+  var output = List<u8>()
+  (try locate(catalog, modules, address, is_return)).describe("ADDRESS", edit output)
+  output.into_text()
 }
 
 test "an address is named by its function and its offset in it, under either id of the build" {

@@ -15,8 +15,8 @@ pub const net_table = """
 
 pub const disk_table = "MODULE Linux x86_64 BB disk\nFUNC 0 80 0 seek"
 
-pub fn catalog_of(tables: [Str]) -> Catalog {
+pub fn catalog_of(tables: [[u8]], reads_places: Bool = false) -> Catalog {
   var catalog = Catalog.new()
-  for contents in tables { catalog.add(breakpad.parse(contents).symbols) }
+  for contents in tables { catalog.add(breakpad.parse(contents, reads_places).symbols) }
   catalog
 }

@@ -20,36 +20,46 @@ pub proof fn builds_match_in_full(a: Str, b: Str) {
 
 pub data Module { name: Text, build: Build }
 
+// A source file's path, which all of its places share. It needn't be UTF-8.
+pub type SourcePath = Frozen<List<u8>>
+
+pub data Place { path: SourcePath, line: Int }
+
 // The name of an inlined function, which all of its calls share.
 pub type Callee = Frozen<Text>
+
+pub data Call {
+  callee: Callee,
+  site: Place?,  // This is in the caller, and not in the callee.
+}
 
 pub data Function {
   name: Text,
   // First the calls that were inlined into this function, then those inlined into them, and so on.
-  inline_levels: List<SpanMap<Callee>>,
+  inline_levels: List<SpanMap<Call>>,
 }
 
-// Returns the inlined functions that the offset is in, with each caller before its callee.
-pub fn Function.inlined_at(self, offset: u64) -> List<Callee> {
-  // Each one's call covers the offset, and the list goes as deep as such calls do.
+// Returns the inlined calls that the offset is in, from the outermost in.
+pub fn Function.inlined_at(self, offset: u64) -> List<Call> {
+  // Each one covers the offset, and the list goes as deep as such calls do.
   claim result.size <= @inline_levels.size
-  claim every depth, callee in result {
-    any call in @inline_levels[depth].entries { call.span.has(offset) and call.value == callee }
+  claim every depth, listed in result {
+    any call in @inline_levels[depth].entries { call.span.has(offset) and call.value == listed }
   }
 
   claim if @inline_levels.get(result.size) is some(deeper) {
     every call in deeper.entries { not call.span.has(offset) }
   }
 
-  claim result == wording.callees_at(@inline_levels, offset)
+  claim result == wording.calls_at(@inline_levels, offset)
 
-  var callees = List<Callee>()
+  var calls = List<Call>()
   for level in @inline_levels {
     call = level.find(offset) else break
-    callees.push(call.value)
+    calls.push(call.value)
   }
 
-  callees
+  calls
 }
 
 pub data Table {

@@ -4,31 +4,44 @@ import ./catalog { Catalog }
 import ./machine { Doubt }
 import ./spans { Entry, SpanMap }
 import ./stamps { Stamp }
-import ./symbols { Callee, Function, Module }
+import ./symbols { Call, Function, Module, Place }
 
 pub spec fn covering<T: Copy>(entries: [Entry<T>], address: Int) -> Entry<T>? {
   entries.first_where(entry => entry.span.first <= address <= entry.span.last)
 }
 
-// The inlined functions that the offset is in, from the outermost in.
-pub spec fn callees_at(levels: [SpanMap<Callee>], offset: Int) -> [Callee] {
+// The inlined calls that the offset is in, from the outermost in.
+pub spec fn calls_at(levels: [SpanMap<Call>], offset: Int) -> [Call] {
   claim result.size <= levels.size
 
   deepest = levels.last() else return []
-  callers = callees_at(levels[..levels.size - 1], offset)
+  callers = calls_at(levels[..levels.size - 1], offset)
   call = covering(deepest.entries, offset) else return callers
   if callers.size == levels.size - 1 { callers + [call.value] } else { callers }
 }
 
-pub spec fn innermost_first(callees: [Callee]) -> [u8] {
-  outermost = callees.first() else return []
-  innermost_first(callees[1..]) + "{outermost.value} inlined in "
+pub spec fn with_place(name: Str, place: Place?) -> [u8] {
+  known = place else return name.bytes
+  name.bytes + " at " + known.path.value + ":{known.line}"
 }
 
-pub spec fn inlining_note(function: Function, offset: Int) -> [u8] {
-  callees = callees_at(function.inline_levels, offset)
-  if callees.is_empty() { return [] }
-  " (".bytes + innermost_first(callees) + "{function.name})"
+// A function's place is the site of the first of these calls, which it made itself.
+pub spec fn place_of(calls: [Call]) -> Place? {
+  made = calls.first() else return none
+  made.site
+}
+
+pub spec fn innermost_first(calls: [Call]) -> [u8] {
+  outermost = calls.first() else return []
+  innermost_first(calls[1..])
+    + with_place(outermost.callee.value, place_of(calls[1..]))
+    + " inlined in "
+}
+
+pub spec fn source_note(function: Function, offset: Int) -> [u8] {
+  calls = calls_at(function.inline_levels, offset)
+  if calls.is_empty() { return [] }
+  " (".bytes + innermost_first(calls) + with_place(function.name, place_of(calls)) + ")"
 }
 
 // The byte that decides an address's name. It's -1 for a return address of 0, which nothing covers.
@@ -58,8 +71,7 @@ pub spec fn for_address(
   function =
     covering(symbols.functions.entries, byte_offset) else return unnamed + "not in a function)"
   offset: u64 = from_base - function.span.first
-  "{name}!{function.value.name}+0x{offset.hex(1)}".bytes
-    + inlining_note(function.value, byte_offset)
+  "{name}!{function.value.name}+0x{offset.hex(1)}".bytes + source_note(function.value, byte_offset)
 }
 
 // What a certain line's text becomes, from this position on. Only its addresses change.
@@ -126,7 +138,7 @@ pub proof fn printed_offset_adds_up(
   offset: u64 = from_base - function.span.first
   heading = "{module.value.name}!{function.value.name}+0x".bytes
   digits = offset.hex(1).bytes
-  note = inlining_note(function.value, byte_for(address, is_return) - module.span.first)
+  note = source_note(function.value, byte_for(address, is_return) - module.span.first)
 
   // The digits run to the end of the text, or to the space that starts the note.
   prove for_address(catalog, modules.entries, address, is_return, original)
