@@ -126,3 +126,132 @@ test "a call that's repeated from another place keeps its own calls" with scenar
   expect with_lines("INLINE 0 5 0 0 10 8\nINLINE 0 9 0 0 10 4\nINLINE 1 6 1 1 12 2", 0x12)
     == "hv!f+0x12 (inner inlined in outer at outer.h:6 inlined in f at f.c:5)"
 }
+
+test "a backtrace names each call, with its source file and line" with scenarios {
+  contents = """
+    MODULE Linux x86_64 5EED01 hv
+    FILE 0 exit.c
+    FILE 1 decode.h
+    FILE 2 vmx.h
+    INLINE_ORIGIN 0 decode_exit
+    INLINE_ORIGIN 1 vmread
+    FUNC 1000 180 0 handle_exit
+    INLINE 0 88 0 0 1020 40
+    INLINE 1 31 1 1 1030 8
+    1000 20 85 0
+    1020 10 30 1
+    1030 8 12 2
+    1038 28 33 1
+    1060 120 90 0
+    """
+  lines = """
+    [cpu0 #3 r1] rip=0xa0001034
+    [cpu0 #4 r1] [<00000000a0001060>]
+    [cpu0 #5 r1] [<00000000a0001020>]
+    [cpu0 #6 r1] [<00000000a0001180>] at 0xa0001060
+    [cpu0 #8 r1] [<00000000a0001020>]
+    """
+  named = """
+    [cpu0 #3 r1] rip=hv!handle_exit+0x34 (vmread at vmx.h:12 inlined in decode_exit at decode.h:31 inlined in handle_exit at exit.c:88)
+    [cpu0 #4 r1] [<hv!handle_exit+0x60 (decode_exit at decode.h:33 inlined in handle_exit at exit.c:88)>]
+    [cpu0 #5 r1] [<hv!handle_exit+0x20 (at exit.c:85)>]
+    [cpu0 #6 r1] [<hv!handle_exit+0x180 (at exit.c:90)>] at hv!handle_exit+0x60 (at exit.c:90)
+    [cpu0 #8 r1] [<00000000a0001020>] [uncertain: cpu0's context is unknown]
+    """
+  expect run_after(host_boot, [contents], "--lines --return-after '[<'", lines)
+    == CommandResult { stdout: named }
+}
+
+test "an unknown place is omitted, with its parentheses if they'd be empty" with scenarios {
+  contents = """
+    MODULE Linux x86_64 5EED01 hv
+    FILE 0 exit.c
+    INLINE_ORIGIN 0 decode_exit
+    INLINE_ORIGIN 1 vmread
+    FUNC 1000 180 0 handle_exit
+    INLINE 0 88 0 0 1020 20
+    INLINE 0 95 -1 1 1060 10
+    1000 8 0 0
+    1008 8 86 9
+    1020 10 30 1
+    1060 10 12 1
+    1170 20 99 0
+    FUNC 1180 20 0 panic
+    FILE 1 my headers/vmx.h
+    """
+  lines = """
+    [cpu0 #3 r1] 0xa0001000 0xa0001008 0xa0001010
+    [cpu0 #4 r1] 0xa0001030
+    [cpu0 #5 r1] 0xa0001060
+    [cpu0 #6 r1] 0xa000117f 0xa0001180
+    """
+  named = """
+    [cpu0 #3 r1] hv!handle_exit+0x0 hv!handle_exit+0x8 hv!handle_exit+0x10
+    [cpu0 #4 r1] hv!handle_exit+0x30 (decode_exit inlined in handle_exit at exit.c:88)
+    [cpu0 #5 r1] hv!handle_exit+0x60 (vmread at my headers/vmx.h:12 inlined in handle_exit)
+    [cpu0 #6 r1] hv!handle_exit+0x17f (at exit.c:99) hv!panic+0x0
+    """
+  expect run_after(host_boot, [contents], "--lines", lines) == CommandResult { stdout: named }
+}
+
+test "a line record or a call that's left out costs the innermost place" with scenarios {
+  contents = """
+    MODULE Linux x86_64 5EED01 hv
+    FILE 0 exit.c
+    FILE 1 decode.h
+    FILE 2 vmx.h
+    INLINE_ORIGIN 0 decode_exit
+    INLINE_ORIGIN 1 vmread
+    FUNC 1000 180 0 handle_exit
+    INLINE 0 88 0 0 1020 20
+    INLINE 0 89 0 1 1030 20
+    INLINE 0 88 0 0 1020 4
+    1000 10 85 0
+    1008 10 86 0
+    1020 10 30 1
+    1030 20 12 2
+    1050 10 90 0
+    """
+  lines = """
+    [cpu0 #3 r1] 0xa0001008 0xa0001010
+    [cpu0 #4 r1] 0xa0001020
+    [cpu0 #5 r1] 0xa0001030
+    [cpu0 #6 r1] 0xa0001040 0xa0001050
+    """
+  named = """
+    [cpu0 #3 r1] hv!handle_exit+0x8 (at exit.c:85) hv!handle_exit+0x10
+    [cpu0 #4 r1] hv!handle_exit+0x20 (decode_exit at decode.h:30 inlined in handle_exit at exit.c:88)
+    [cpu0 #5 r1] hv!handle_exit+0x30 (decode_exit inlined in handle_exit at exit.c:88)
+    [cpu0 #6 r1] hv!handle_exit+0x40 hv!handle_exit+0x50 (at exit.c:90)
+    """
+  expect run_after(host_boot, [contents], "--lines", lines) == CommandResult {
+    stdout: named,
+    stderr: "crashnames: syms/0.sym: left out 3 overlapping ranges\n",
+  }
+}
+
+test "the line of a call that runs past its caller isn't given to another" with scenarios {
+  records = "INLINE 0 5 0 0 10 8\nINLINE 1 6 1 1 14 8\n10 10 7 1"
+  expect with_lines(records, 0x18) == "hv!f+0x18"
+  expect with_lines(records, 0x1c) == "hv!f+0x1c (at outer.h:7)"
+}
+
+test "a malformed line record stops the run only with --lines" with scenarios {
+  contents = """
+    MODULE Linux x86_64 A11CE5 net.ko
+    FILE 0 net/poll.c
+    FUNC 100 80 0 net_poll
+    100 80 forty 0
+    """
+  lines = """
+    [cpu0 #3 r1] [<0xc0000110>] lr=0xc0000180
+    """
+  named = """
+    [cpu0 #3 r1] [<net.ko!net_poll+0x10>] lr=0xc0000180 (net.ko+0x180: not in a function)
+    """
+  expect run_after(web_boot, [contents], "", lines) == CommandResult { stdout: named }
+  expect run_after(web_boot, [contents], "--lines", lines) == CommandResult {
+    exit_code: 2,
+    stderr: "crashnames: syms/0.sym:4: expected START SIZE LINE FILE\n",
+  }
+}

@@ -12,6 +12,8 @@ pub table Problem | message: Str {
   bad_inline      | "expected INLINE DEPTH LINE FILE ORIGIN, and then pairs of START SIZE"
   unknown_origin  | "no earlier INLINE_ORIGIN has this id"
   no_caller       | "this INLINE has no FUNC, or no INLINE at the depth above, before it"
+  bad_source_line | "expected START SIZE LINE FILE"
+  no_function     | "this line record has no FUNC before it"
   unknown_record  | "this isn't a Breakpad record"
   not_utf8        | "the line isn't UTF-8"
 }
@@ -63,6 +65,7 @@ type DraftFunction {
   span: Span?,  // This is none if the function has no code.
   name: Text,
   inline_levels: List<List<Entry<DraftCall>>> = [],
+  source_lines: List<Entry<DraftPlace>> = [],
 }
 
 // A table whose lines are still being read.
@@ -119,7 +122,10 @@ fn Draft.add_record(edit self, line: Str) {
     }
     "MODULE" => fail Problem.second_module
     // A record that starts with an address gives a source line.
-    word => if word.bytes.parse_digits_u64(16) is none { fail Problem.unknown_record }
+    word => {
+      start = word.bytes.parse_digits_u64(16) else fail Problem.unknown_record
+      if @reads_places { @add_source_line(start, edit fields) }
+    }
   }
 }
 
@@ -132,6 +138,17 @@ fn Draft.add_function(edit self, edit fields: Fields) {
   span = Span.sized(start, size)
   if size > 0 and span is none { fail Problem.bad_function }
   @functions.push(DraftFunction { span, name })
+}
+
+fn Draft.add_source_line(edit self, start: u64, edit fields: Fields) {
+  size = fields.hex() else fail Problem.bad_source_line
+  line = fields.word()
+  place = DraftPlace.parse(line, fields.rest) else fail Problem.bad_source_line
+  edit function = @functions.last() else fail Problem.no_function
+  if size > 0 {
+    span = Span.sized(start, size) else fail Problem.bad_source_line
+    function.source_lines.push(Entry { span, value: place })
+  }
 }
 
 fn Draft.add_origin(edit self, edit fields: Fields) {
@@ -184,30 +201,31 @@ fn without_overlaps<T>(take entries: List<Entry<T>>, edit overlap_count: Int) ->
 }
 
 // Says whether the span overlaps any of these, which are in order and apart.
-fn overlaps_any(spans: [Span], span: Span) -> Bool {
-  spans.get(spans.partition_point(other => other.last < span.first)) is some(next)
+fn overlaps_any(others: [Span], span: Span) -> Bool {
+  others.get(others.partition_point(other => other.last < span.first)) is some(next)
     and next.overlaps(span)
 }
 
 // Returns the addresses of the calls that were left out, in order and apart. A call that only
 // repeats part of a kept one doesn't count, whatever its site, so that places never change a name.
 fn left_out(calls: [Entry<DraftCall>], kept: SpanMap<Call>) -> List<Span> {
-  var spans = List<Span>()
-  for call in calls.sorted_by(call => call.span.first) {
+  var dropped = List<Span>()
+  for call in calls {
     if kept.find(call.span.first) is some(same)
         and same.span.has(call.span.last)
         and same.value.callee == call.value.callee {
       continue
     }
 
-    if edit spans.last() is some(previous) and previous.overlaps(call.span) {
-      previous.last = max(previous.last, call.span.last)
-    } else {
-      spans.push(call.span)
-    }
+    dropped.push(call.span)
   }
 
-  spans
+  spans.union(dropped)
+}
+
+data Nested {
+  levels: List<SpanMap<Call>> = [],
+  left_out: List<Span> = [],  // Where a call was left out, at any depth.
 }
 
 // Where a call is left out, the deeper ones go too, or they could be listed under the wrong caller.
@@ -215,8 +233,8 @@ fn nest(
   levels: [List<Entry<DraftCall>>],
   files: Map<Int, SourcePath>,
   edit overlap_count: Int,
-) -> List<SpanMap<Call>> {
-  var nested = List<SpanMap<Call>>(), disputed = List<Span>()
+) -> Nested {
+  var nested = Nested {}, disputed = List<Span>()
   for calls in levels {
     var undisputed = List<Entry<Call>>()
     for call in calls {
@@ -230,18 +248,52 @@ fn nest(
 
     kept = without_overlaps(undisputed, edit overlap_count)
     disputed = left_out(calls, kept)
-    nested.push(kept)
+    nested.levels.push(kept)
+    nested.left_out.extend(disputed)
   }
 
   nested
+}
+
+// Returns the addresses that are in a call that won't be printed, in order and apart. It was left
+// out, or it has no caller there.
+fn Nested.unlisted(self) -> List<Span> {
+  var unlisted = copy @left_out
+  for depth in 1..@levels.size {
+    callers = @levels[depth - 1].entries.map(call => call.span)
+    for call in @levels[depth].entries { unlisted.append(call.span.without(callers)) }
+  }
+
+  spans.union(unlisted)
+}
+
+// A line record gives a place in the innermost function, so it's only used where that's printed.
+fn known_places(
+  source_lines: SpanMap<DraftPlace>,
+  calls: Nested,
+  files: Map<Int, SourcePath>,
+) -> SpanMap<Place> {
+  var places = SpanMap<Place>()
+  if source_lines.entries.is_empty() { return places }
+
+  unlisted = calls.unlisted()
+  for record in source_lines.entries {
+    place = record.value.finish(files) else continue
+    for part in record.span.without(unlisted) { _ = places.add(part, place) }
+  }
+
+  places
 }
 
 fn Draft.finish(take self) -> Parsed {
   var entries = List<Entry<Function>>(), overlap_count = 0
   for function in take @functions {
     span = function.span else continue
-    inline_levels = nest(function.inline_levels, @files, edit overlap_count)
-    entries.push(Entry { span, value: Function { name: function.name, inline_levels } })
+    calls = nest(function.inline_levels, @files, edit overlap_count)
+    source_lines = without_overlaps(function.source_lines, edit overlap_count)
+    places = known_places(source_lines, calls, @files)
+    value = Function { name: function.name, inline_levels: calls.levels, places }
+    entries.push(Entry { span, value })
   }
 
   functions = without_overlaps(entries, edit overlap_count)

@@ -184,9 +184,8 @@ test "an inlined call is only ever listed under its own caller" (choices: List<(
   calls = call_tree(choices)
   var records = "FUNC 0 40 0 f\n"
   for index, call in calls {
-    extent = "{call.span.first.hex(1)} {(call.span.last - call.span.first + 1).hex(1)}"
     id = index + 10
-    records.add("INLINE_ORIGIN {id} {index}\nINLINE {call.depth} 5 0 {id} {extent}\n")
+    records.add("INLINE_ORIGIN {id} {index}\nINLINE {call.depth} 5 0 {id} {call.span.extent()}\n")
   }
 
   for offset in u64(0)..24 {
@@ -229,4 +228,113 @@ const bad_places: List<Text> = ["x 0", "-1 0", "+5 0", " 0", "5 a", "5 -2", "5 -
 
 test "an INLINE's malformed LINE or FILE only matters if places are read" {
   expect_only_places_refuse("INLINE 0 {each(bad_places)} 0 0 2", :bad_inline)
+}
+
+test "a malformed line record only matters if places are read" {
+  expect_only_places_refuse("0 8 {each(bad_places)}", :bad_source_line)
+}
+
+test "a line record has four fields, and fits in the address space" {
+  record = each("0", "0 8", "0 x 5 0", "0 0 x 0", "0 8 5 0 0", "ffffffffffffff00 101 5 0")
+  expect_only_places_refuse(record, :bad_source_line)
+}
+
+test "a line record before any FUNC only matters if places are read" {
+  contents = header + "0 {each("0", "8")} 5 0\nFUNC 0 8 0 f"
+  expect parse(contents, reads_places: true) fails BadTable {
+    line_number: 2,
+    problem: :no_function,
+  }
+
+  expect parse(contents) == parse(header + "FUNC 0 8 0 f")
+}
+
+fn line_at(records: Str, offset: u64) -> Int? {
+  symbols = parse(header + "FILE 0 a.c\n" + records, reads_places: true).symbols
+  (try symbols.functions.find(offset)).value.places.find(offset)?.value.line
+}
+
+test "a line record belongs to the last FUNC before it, even if that's left out" {
+  records = "FUNC 0 40 0 f\nFUNC {each("10 0", "10 8", "40 8")} 0 other\n10 8 5 0"
+  expect line_at(records, 0x10) is none
+  expect line_at("FUNC 0 40 0 f\nPUBLIC 10 0 label\n10 8 5 0", 0x10) == 5
+}
+
+test "each offset has the line record that a plain walk finds" (ranges: List<Range>) {
+  // The first record's LINE is 0, so it gives no place, but still keeps others out.
+  var records = "FUNC 0 40 0 f\n", kept = Set<Int>()
+  for index, range in ranges {
+    records.add("{range.start.hex(1)} {range.size.hex(1)} {index} 0\n")
+  }
+
+  for offset in u64(0)..24 {
+    expected = owner(ranges, offset)
+    expect line_at(records, offset) == if expected == 0 { none } else { expected }
+    if expected is some(index) { kept.add(index) }
+  }
+
+  expect parse(header + records, reads_places: true).overlap_count
+    == ranges.count(range => range.size > 0) - kept.size
+  expect parse(header + records).overlap_count == 0
+}
+
+fn Span.extent(self) -> Text { "{@first.hex(1)} {(@last - @first + 1).hex(1)}" }
+
+test "a place is only ever beside the function that it's in" (choices: List<(Small, Range)>) {
+  // Each function has a file of its own, with the same name.
+  calls = call_tree(choices)
+  var records = "FILE 0 f\nFUNC 0 40 0 f\n"
+  for index, call in calls {
+    (id, caller_file) = (index + 10, call.caller.map(caller => caller + 10) else 0)
+    records.add("FILE {id} {index}\nINLINE_ORIGIN {id} {index}\n")
+    records.add("INLINE {call.depth} 5 {caller_file} {id} {call.span.extent()}\n")
+  }
+
+  // A call comes after its caller, so the last one that covers an offset is an innermost one.
+  for offset in u64(0)..24 {
+    file = calls.find_last_where(call => call.span.has(offset)).map(index => index + 10) else 0
+    records.add("{offset.hex(1)} 1 5 {file}\n")
+  }
+
+  function = parse(header + records, reads_places: true).symbols.functions.entries[0].value
+  for offset in u64(0)..24 {
+    var name = "f"
+    for call in function.inlined_at(offset) {
+      expect call.site?.path.value.utf8() == name
+      name = call.callee.value
+    }
+
+    if function.places.find(offset) is some(entry) { expect entry.value.path.value.utf8() == name }
+  }
+}
+
+test "the innermost place is known just where each call is printed, or repeats part of one that is" (
+  choices: List<(Small, Range)>,
+) {
+  // These calls needn't be inside their callers, and several may have one name.
+  var records = "FUNC 0 40 0 f\nFILE 0 a.c\n0 40 5 0\n", depths = 0
+  var calls = List<(Int, Text, Span)>()
+  for index, (choice, range) in choices {
+    span = Span.sized(range.start, range.size) else continue
+    depth = Int(choice) / 2 % (depths + 1)
+    depths = max(depths, depth + 1)
+    records.add("INLINE {depth} {index} 0 {choice % 2} {span.extent()}\n")
+    calls.push((depth, if choice % 2 == 0 { "outer" } else { "inner(int, int)" }, span))
+  }
+
+  function =
+    parse(header + origins + records, reads_places: true).symbols.functions.entries[0].value
+  for offset in u64(0)..24 {
+    printed = function.inlined_at(offset).map(call => call.callee.value)
+    expect printed == inlined_at(records, offset)  // Reading places changes no name.
+
+    is_known = calls.all(
+      ((depth, name, span)) => not span.has(offset)
+        or (printed.get(depth) == name
+          and function.inline_levels[depth].find(offset) is some(kept)
+          and kept.span.has(span.first)
+          and kept.span.has(span.last))
+    )
+    expect (function.places.find(offset) is not none) == is_known
+  }
 }

@@ -88,14 +88,18 @@ pub fn locate(
   Location { module: loaded.value, module_offset, byte_offset, symbol }
 }
 
+fn write_place(place: Place, edit output: List<u8>) {
+  output.extend(place.path.value)
+  output.extend(":{place.line}")
+}
+
 fn write_with_place(name: Str, place: Place?, edit output: List<u8>) {
   claim output == old output + wording.with_place(name, place)
 
   output.extend(name)
   known = place else return
   output.extend(" at ")
-  output.extend(known.path.value)
-  output.extend(":{known.line}")
+  write_place(known, edit output)
 }
 
 // Adds the functions that the byte is in, from the innermost out, each with its place.
@@ -103,14 +107,21 @@ fn write_source_note(function: Function, byte_offset: u64, edit output: List<u8>
   claim output == old output + wording.source_note(function, byte_offset)
 
   calls = function.inlined_at(byte_offset)
-  if calls.is_empty() { return }
+  var place = function.places.find(byte_offset)?.value
+  if calls.is_empty() {
+    known = place else return
+    output.extend(" (at ")
+    write_place(known, edit output)
+    output.push(')')
+    return
+  }
 
   output.extend(" (")
   spec opening = output
-  var place: Place? = none
+  spec byte_place = place
   for depth, call in reverse calls {
-    invariant output == opening + wording.innermost_first(calls[depth..])
-    invariant place == wording.place_of(calls[depth..])
+    invariant output == opening + wording.innermost_first(calls[depth..], byte_place)
+    invariant place == wording.place_of(calls[depth..], byte_place)
 
     write_with_place(call.callee.value, place, edit output)
     output.extend(" inlined in ")

@@ -16,6 +16,36 @@ pub fn Span.has(self, address: u64) -> Bool { @first <= address <= @last }
 
 pub fn Span.overlaps(self, other: Span) -> Bool { @first <= other.last and other.first <= @last }
 
+// Returns the same addresses, as spans that are in order and don't overlap.
+pub fn union(take spans: List<Span>) -> List<Span> {
+  spans.sort_by(span => span.first)
+  var merged = List<Span>()
+  for span in spans {
+    if edit merged.last() is some(previous) and previous.overlaps(span) {
+      previous.last = max(previous.last, span.last)
+    } else {
+      merged.push(span)
+    }
+  }
+
+  merged
+}
+
+// Returns the parts of the span that are in none of the holes, which are in order and don't
+// overlap.
+pub fn Span.without(self, holes: [Span]) -> List<Span> {
+  var parts = List<Span>(), first = @first
+  for hole in holes[holes.partition_point(hole => hole.last < @first)..] {
+    if @last < hole.first { break }
+    if first < hole.first { parts.push(Span { first, last: hole.first - 1 }) }
+    if @last <= hole.last { return parts }
+    first = hole.last + 1
+  }
+
+  parts.push(Span { first, last: @last })
+  parts
+}
+
 pub data Entry<T> { span: Span, value: T }
 
 pub type SpanMap<T> { pub readonly entries: List<Entry<T>> }

@@ -29,3 +29,17 @@ test "a SpanMap agrees with an owner for each address" (steps: List<Step>) {
     for address in u64(0)..17 { expect map.find(address)?.value == owners.get(address) }
   }
 }
+
+test "a span without some others has just the addresses that they don't" (
+  ends: (Address, Address),
+  others: List<(Address, Address)>,
+) {
+  base: u64 = each(0, top - 15)
+  span = Span { first: base + min(ends.0, ends.1), last: base + max(ends.0, ends.1) }
+  holes = others.map(((a, b)) => Span { first: base + min(a, b), last: base + max(a, b) })
+  parts = span.without(union(holes))
+  for address in base..=base + 15 {
+    is_left = span.has(address) and not holes.any(hole => hole.has(address))
+    expect parts.count(part => part.has(address)) == if is_left { 1 } else { 0 }
+  }
+}

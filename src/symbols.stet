@@ -37,6 +37,8 @@ pub data Function {
   name: Text,
   // First the calls that were inlined into this function, then those inlined into them, and so on.
   inline_levels: List<SpanMap<Call>>,
+  // Each offset's place, in the innermost of the functions that `inlined_at` finds there.
+  places: SpanMap<Place>,
 }
 
 // Returns the inlined calls that the offset is in, from the outermost in.

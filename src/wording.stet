@@ -25,23 +25,32 @@ pub spec fn with_place(name: Str, place: Place?) -> [u8] {
   name.bytes + " at " + known.path.value + ":{known.line}"
 }
 
-// A function's place is the site of the first of these calls, which it made itself.
-pub spec fn place_of(calls: [Call]) -> Place? {
-  made = calls.first() else return none
+// A function's place is the site of the first of these calls, which it made itself. If it made
+// none, it's the innermost, and has the byte's own place.
+pub spec fn place_of(calls: [Call], byte_place: Place?) -> Place? {
+  made = calls.first() else return byte_place
   made.site
 }
 
-pub spec fn innermost_first(calls: [Call]) -> [u8] {
+pub spec fn innermost_first(calls: [Call], byte_place: Place?) -> [u8] {
   outermost = calls.first() else return []
-  innermost_first(calls[1..])
-    + with_place(outermost.callee.value, place_of(calls[1..]))
+  innermost_first(calls[1..], byte_place)
+    + with_place(outermost.callee.value, place_of(calls[1..], byte_place))
     + " inlined in "
 }
 
 pub spec fn source_note(function: Function, offset: Int) -> [u8] {
   calls = calls_at(function.inline_levels, offset)
-  if calls.is_empty() { return [] }
-  " (".bytes + innermost_first(calls) + with_place(function.name, place_of(calls)) + ")"
+  byte_place = covering(function.places.entries, offset)?.value
+  if calls.is_empty() {
+    known = byte_place else return []
+    return " (at ".bytes + known.path.value + ":{known.line})"
+  }
+
+  " (".bytes
+    + innermost_first(calls, byte_place)
+    + with_place(function.name, place_of(calls, byte_place))
+    + ")"
 }
 
 // The byte that decides an address's name. It's -1 for a return address of 0, which nothing covers.
