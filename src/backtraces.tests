@@ -255,3 +255,19 @@ test "a malformed line record stops the run only with --lines" with scenarios {
     stderr: "crashnames: syms/0.sym:4: expected START SIZE LINE FILE\n",
   }
 }
+
+test "two tables that give different places stop the run only with --lines" with scenarios {
+  moved = net_table.replace("net/poll.c", "poll.c")
+  expect run_after(web_boot, [net_table, moved], "", "") == CommandResult {}
+  expect run_after(web_boot, [net_table, moved], "--lines", "") == CommandResult {
+    exit_code: 2,
+    stderr: "crashnames: syms/1.sym: it differs from an earlier table for this build of net.ko\n",
+  }
+}
+
+test "a place comes from the table that gave the name" with scenarios {
+  other_build = net_table.replace("A11CE5", "A11CE6").replace("net/poll.c", "poll.c")
+  lines = "[cpu0 #3 r2 load net.ko 0xd0000000 0x1000 a11ce6] 0xc0000100 0xd0000100"
+  expect run_after(web_boot, [net_table, other_build], "--lines", lines).stdout.cut(']').1
+    == " net.ko!net_poll+0x0 (at net/poll.c:41) net.ko!net_poll+0x0 (at poll.c:41)"
+}

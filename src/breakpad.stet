@@ -268,7 +268,10 @@ fn Nested.unlisted(self) -> List<Span> {
 }
 
 // A line record gives a place in the innermost function, so it's only used where that's printed.
+// Tables are compared by the result, so it doesn't show how the records were split, or what they
+// say outside their function.
 fn known_places(
+  function: Span,
   source_lines: SpanMap<DraftPlace>,
   calls: Nested,
   files: Map<Int, SourcePath>,
@@ -277,11 +280,20 @@ fn known_places(
   if source_lines.entries.is_empty() { return places }
 
   unlisted = calls.unlisted()
+  var runs = List<Entry<Place>>()
   for record in source_lines.entries {
     place = record.value.finish(files) else continue
-    for part in record.span.without(unlisted) { _ = places.add(part, place) }
+    inside = record.span.intersection(function) else continue
+    for part in inside.without(unlisted) {
+      if edit runs.last() is some(run) and run.span.is_just_before(part) and run.value == place {
+        run.span.last = part.last
+      } else {
+        runs.push(Entry { span: part, value: place })
+      }
+    }
   }
 
+  for run in take runs { _ = places.add(run.span, take run.value) }
   places
 }
 
@@ -291,7 +303,7 @@ fn Draft.finish(take self) -> Parsed {
     span = function.span else continue
     calls = nest(function.inline_levels, @files, edit overlap_count)
     source_lines = without_overlaps(function.source_lines, edit overlap_count)
-    places = known_places(source_lines, calls, @files)
+    places = known_places(span, source_lines, calls, @files)
     value = Function { name: function.name, inline_levels: calls.levels, places }
     entries.push(Entry { span, value })
   }

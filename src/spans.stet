@@ -16,6 +16,13 @@ pub fn Span.has(self, address: u64) -> Bool { @first <= address <= @last }
 
 pub fn Span.overlaps(self, other: Span) -> Bool { @first <= other.last and other.first <= @last }
 
+pub fn Span.is_just_before(self, other: Span) -> Bool { @last.checked_add(1) == other.first }
+
+pub fn Span.intersection(self, other: Span) -> Span? {
+  if not @overlaps(other) { return none }
+  Span { first: max(@first, other.first), last: min(@last, other.last) }
+}
+
 // Returns the same addresses, as spans that are in order and don't overlap.
 pub fn union(take spans: List<Span>) -> List<Span> {
   spans.sort_by(span => span.first)
