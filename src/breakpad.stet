@@ -1,6 +1,6 @@
 // Reads a symbol table in Breakpad's text format.
 import ./spans { Entry, Span, SpanMap }
-import ./symbols { Build, Call, Callee, Function, Place, SourcePath, Table }
+import ./symbols { Build, Call, CallDetails, Function, Place, SourcePath, Table }
 
 pub table Problem | message: Str {
   no_module       | "expected MODULE OS ARCH BUILD NAME"
@@ -25,12 +25,20 @@ pub data Parsed {
   overlap_count: Int,  // How many ranges were left out because they overlap another.
 }
 
+// A table's words are so short that this loop is quicker than `cut` or `find`.
+fn first_word_size(record: [u8]) -> Int {
+  var size = 0
+  while size < record.size and record[size] != ' ' { size += 1 }
+  size
+}
+
 // The fields of a record that haven't been read yet. A name comes last, and may contain spaces.
 type Fields { rest: Str }
 
 fn Fields.word(edit self) -> Str {
-  (word, rest) = @rest.cut(' ')
-  @rest = rest else ""
+  end = first_word_size(@rest)
+  word = @rest[..end]
+  @rest = if end < @rest.size { @rest[end + 1..] } else { "" }
   word
 }
 
@@ -42,30 +50,11 @@ fn Fields.name(self) -> Str? {
   if @rest.is_empty() { none } else { @rest }
 }
 
-// A place as a record gives it, since its FILE record may come later.
-data DraftPlace { line: Int, file: Int }
-
-const no_place = DraftPlace { line: 0, file: -1 }
-
-fn DraftPlace.parse(line: Str, file: Str) -> DraftPlace? {
-  DraftPlace {
-    line: try line.parse_digits(10),
-    file: if file == "-1" { -1 } else { try file.parse_digits(10) },
-  }
-}
-
-fn DraftPlace.finish(self, files: Map<Int, SourcePath>) -> Place? {
-  if @line == 0 { return none }
-  Place { path: try files.get(@file), line: @line }
-}
-
-data DraftCall { callee: Callee, site: DraftPlace }
-
 type DraftFunction {
   span: Span?,  // This is none if the function has no code.
   name: Text,
-  inline_levels: List<List<Entry<DraftCall>>> = [],
-  source_lines: List<Entry<DraftPlace>> = [],
+  inline_levels: List<List<Entry<Call>>> = [],
+  source_lines: List<Entry<Place?>> = [],
 }
 
 // A table whose lines are still being read.
@@ -73,8 +62,9 @@ type Draft {
   module: Text,
   builds: List<Build>,
   reads_places: Bool,
+  listed_files: Set<Int> = Set(),  // The ids of the FILE records so far.
   files: Map<Int, SourcePath> = Map(),
-  origins: Map<Int, Callee> = Map(),
+  origins: Map<Int, Call> = Map(),  // None of these has a site.
   functions: List<DraftFunction> = [],
 }
 
@@ -91,23 +81,47 @@ fn Draft.add_line(edit self, bytes: [u8]) {
   record = bytes.trim_end()
   if record.is_empty() { return }
 
-  (kind, rest) = record.cut(' ')
-  match kind {
+  match record[..first_word_size(record)] {
     // A PUBLIC symbol has no size, so nothing says that an address after it isn't in a gap.
     "PUBLIC" | "STACK" => {}
-    "INFO" if not (rest is some(fields) and fields.cut(' ').0 == "CODE_ID") => {}
-    "FILE" => if @reads_places { @add_file(bytes) }
+    "INFO" if record.split(' ').get(1) != "CODE_ID" => {}
+    "FILE" => if @reads_places { @check_file(bytes) }
     else => @add_record(record.utf8() else fail Problem.not_utf8)
   }
 }
 
 // The line isn't trimmed, since a path may end in a space.
-fn Draft.add_file(edit self, line: [u8]) {
-  fields = (line.strip_suffix("\r") else line).strip_prefix("FILE ") else fail Problem.bad_file
-  (digits, some(path)) = fields.cut(' ') else fail Problem.bad_file
-  id = digits.parse_digits(10) else fail Problem.bad_file
-  if path.trim().is_empty() or @files.has(id) { fail Problem.bad_file }
-  @files[id] = Frozen.of(copy path)
+fn parse_file(line: [u8]) -> (Int, [u8])? {
+  fields = try (line.strip_suffix("\r") else line).strip_prefix("FILE ")
+  (id, some(path)) = fields.cut(' ') else return none
+  if path.trim().is_empty() { return none }
+  (try id.parse_digits(10), path)
+}
+
+// These are read ahead, since a FILE record may come after the records that use it.
+fn source_paths(contents: [u8]) -> Map<Int, SourcePath> {
+  var paths = Map<Int, SourcePath>()
+  for line in contents.split('\n') {
+    if parse_file(line) is some((id, path)) { paths[id] = Frozen.of(copy path) }
+  }
+
+  paths
+}
+
+// A FILE record is only refused in its turn, so that a table's first mistake is the one reported.
+fn Draft.check_file(edit self, line: [u8]) {
+  (id, _) = parse_file(line) else fail Problem.bad_file
+  if @listed_files.has(id) { fail Problem.bad_file }
+  @listed_files.add(id)
+}
+
+// Reads a record's LINE and FILE. Returns none if the place is unknown.
+fn Draft.place(self, line_field: Str, file_field: Str, if_malformed: Problem) -> Place? {
+  line = line_field.parse_digits(10) else fail if_malformed
+  if file_field == "-1" { return none }
+  file = file_field.parse_digits(10) else fail if_malformed
+  if line == 0 { return none }
+  Place { path: try @files.get(file), line }
 }
 
 fn Draft.add_record(edit self, line: Str) {
@@ -143,7 +157,7 @@ fn Draft.add_function(edit self, edit fields: Fields) {
 fn Draft.add_source_line(edit self, start: u64, edit fields: Fields) {
   size = fields.hex() else fail Problem.bad_source_line
   line = fields.word()
-  place = DraftPlace.parse(line, fields.rest) else fail Problem.bad_source_line
+  place = @place(line, fields.rest, :bad_source_line)
   edit function = @functions.last() else fail Problem.no_function
   if size > 0 {
     span = Span.sized(start, size) else fail Problem.bad_source_line
@@ -155,7 +169,7 @@ fn Draft.add_origin(edit self, edit fields: Fields) {
   id = fields.decimal() else fail Problem.bad_origin
   name = fields.name() else fail Problem.bad_origin
   if @origins.has(id) { fail Problem.bad_origin }
-  @origins[id] = Frozen.of(Text(name))
+  @origins[id] = Frozen.of(CallDetails { callee: Frozen.of(Text(name)), site: none })
 }
 
 // Some tools list a function's inlined calls as a tree and others by depth, so only the depth and
@@ -164,14 +178,10 @@ fn Draft.add_inline(edit self, edit fields: Fields) {
   depth = fields.decimal() else fail Problem.bad_inline
   line = fields.word()
   file = fields.word()
-  site = if @reads_places {
-    DraftPlace.parse(line, file) else fail Problem.bad_inline
-  } else {
-    no_place
-  }
-
+  site = if @reads_places { @place(line, file, :bad_inline) } else { none }
   origin = fields.decimal() else fail Problem.bad_inline
-  callee = @origins.get(origin) else fail Problem.unknown_origin
+  var call = @origins.get(origin) else fail Problem.unknown_origin
+  if site is not none { call = Frozen.of(CallDetails { callee: call.callee, site }) }
 
   edit function = @functions.last() else fail Problem.no_caller
   if depth == function.inline_levels.size { function.inline_levels.push([]) }
@@ -181,7 +191,7 @@ fn Draft.add_inline(edit self, edit fields: Fields) {
     size = fields.hex() else fail Problem.bad_inline
     if size > 0 {
       span = Span.sized(start, size) else fail Problem.bad_inline
-      level.push(Entry { span, value: DraftCall { callee, site } })
+      level.push(Entry { span, value: call })
     }
 
     if fields.rest.is_empty() { return }
@@ -208,7 +218,7 @@ fn overlaps_any(others: [Span], span: Span) -> Bool {
 
 // Returns the addresses of the calls that were left out, in order and apart. A call that only
 // repeats part of a kept one doesn't count, whatever its site, so that places never change a name.
-fn left_out(calls: [Entry<DraftCall>], kept: SpanMap<Call>) -> List<Span> {
+fn left_out(calls: [Entry<Call>], kept: SpanMap<Call>) -> List<Span> {
   var dropped = List<Span>()
   for call in calls {
     if kept.find(call.span.first) is some(same)
@@ -229,25 +239,16 @@ data Nested {
 }
 
 // Where a call is left out, the deeper ones go too, or they could be listed under the wrong caller.
-fn nest(
-  levels: [List<Entry<DraftCall>>],
-  files: Map<Int, SourcePath>,
-  edit overlap_count: Int,
-) -> Nested {
+fn nest(levels: [List<Entry<Call>>], edit overlap_count: Int) -> Nested {
   var nested = Nested {}, disputed = List<Span>()
   for calls in levels {
     var undisputed = List<Entry<Call>>()
     for call in calls {
-      if overlaps_any(disputed, call.span) {
-        overlap_count += 1
-      } else {
-        value = Call { callee: call.value.callee, site: call.value.site.finish(files) }
-        undisputed.push(Entry { span: call.span, value })
-      }
+      if overlaps_any(disputed, call.span) { overlap_count += 1 } else { undisputed.push(call) }
     }
 
     kept = without_overlaps(undisputed, edit overlap_count)
-    disputed = left_out(calls, kept)
+    disputed = if kept.entries.size == calls.size { [] } else { left_out(calls, kept) }
     nested.levels.push(kept)
     nested.left_out.extend(disputed)
   }
@@ -270,19 +271,11 @@ fn Nested.unlisted(self) -> List<Span> {
 // A line record gives a place in the innermost function, so it's only used where that's printed.
 // Tables are compared by the result, so it doesn't show how the records were split, or what they
 // say outside their function.
-fn known_places(
-  function: Span,
-  source_lines: SpanMap<DraftPlace>,
-  calls: Nested,
-  files: Map<Int, SourcePath>,
-) -> SpanMap<Place> {
-  var places = SpanMap<Place>()
-  if source_lines.entries.is_empty() { return places }
-
+fn known_places(function: Span, source_lines: SpanMap<Place?>, calls: Nested) -> SpanMap<Place> {
   unlisted = calls.unlisted()
   var runs = List<Entry<Place>>()
   for record in source_lines.entries {
-    place = record.value.finish(files) else continue
+    place = record.value else continue
     inside = record.span.intersection(function) else continue
     for part in inside.without(unlisted) {
       if edit runs.last() is some(run) and run.span.is_just_before(part) and run.value == place {
@@ -293,6 +286,7 @@ fn known_places(
     }
   }
 
+  var places = SpanMap<Place>()
   for run in take runs { _ = places.add(run.span, take run.value) }
   places
 }
@@ -301,9 +295,13 @@ fn Draft.finish(take self) -> Parsed {
   var entries = List<Entry<Function>>(), overlap_count = 0
   for function in take @functions {
     span = function.span else continue
-    calls = nest(function.inline_levels, @files, edit overlap_count)
-    source_lines = without_overlaps(function.source_lines, edit overlap_count)
-    places = known_places(span, source_lines, calls, @files)
+    calls = nest(function.inline_levels, edit overlap_count)
+    var places = SpanMap<Place>()
+    if not function.source_lines.is_empty() {
+      source_lines = without_overlaps(function.source_lines, edit overlap_count)
+      places = known_places(span, source_lines, calls)
+    }
+
     value = Function { name: function.name, inline_levels: calls.levels, places }
     entries.push(Entry { span, value })
   }
@@ -321,7 +319,9 @@ pub fn parse(contents: [u8], reads_places: Bool = false) -> Parsed {
       started.add_line(bytes) catch problem { fail BadTable { line_number, problem } }
     } else {
       line = bytes.trim_end().utf8() else fail BadTable { line_number, problem: :not_utf8 }
-      draft = Draft.from_header(line, reads_places) else break
+      var started = Draft.from_header(line, reads_places) else break
+      if reads_places { started.files = source_paths(contents) }
+      draft = started
     }
   }
 

@@ -338,3 +338,7 @@ test "the innermost place is known just where each call is printed, or repeats p
     expect (function.places.find(offset) is not none) == is_known
   }
 }
+
+test "a table's first mistake is reported, though its FILE records are read ahead" {
+  expect parse(header + "FUNC 0\nFILE 0", reads_places: true) fails BadTable { line_number: 2, .. }
+}

@@ -25,13 +25,13 @@ pub type SourcePath = Frozen<List<u8>>
 
 pub data Place { path: SourcePath, line: Int }
 
-// The name of an inlined function, which all of its calls share.
-pub type Callee = Frozen<Text>
-
-pub data Call {
-  callee: Callee,
+pub data CallDetails {
+  callee: Frozen<Text>,
   site: Place?,  // This is in the caller, and not in the callee.
 }
+
+// A table may have millions of inlined calls, so a function's calls with no site share one value.
+pub type Call = Frozen<CallDetails>
 
 pub data Function {
   name: Text,
