@@ -21,6 +21,37 @@ Each line is printed as soon as it ends, so it can follow a live console. An unf
 printed when the input ends or fails, or at Ctrl-C, SIGTERM or SIGHUP. It exits with 2 for a wrong
 option or input that can't be read, and with 3 if its output can't be written.
 
+## Backtraces
+Two options, alone or together, make a backtrace name each call, with its source file and line.
+
+    tmp/main --symbols demo/symbols --lines --return-after '[<' demo/console.log
+
+That ends with:
+
+    [cpu0 #8 r1] panic at hv!panic+0x10 (at panic.c:17), called from:
+    [cpu0 #9 r1]   [<hv!bad_exit+0x40 (at exit.c:61)>]
+    [cpu0 #10 r1]   [<hv!handle_exit+0x60 (decode_exit at decode.h:33 inlined in handle_exit at exit.c:88)>]
+
+Without them, the second line gets no name, since its call is the last instruction of `bad_exit`, and
+the third misses `decode_exit`.
+
+**`--return-after TEXT`** can be repeated, as in `--return-after '[<' --return-after lr=`. An address
+is a *return address* if it follows a TEXT, or another return address on its line, with nothing
+between but spaces, tabs and commas. TEXT can't be empty. It's matched exactly, in the console's text
+after the stamp, and can't start in the middle of a word, so `lr=` doesn't match `elr=`. Before and
+after it, a color code counts as a space.
+
+A return address points just past its call, so the byte before it decides the module, the function or
+gap, the inlined callers and the places. If that byte is in no module, or the address is 0, the
+address stays as it is. Offsets still lead to the address itself, so one may equal its function's or
+its module's size.
+
+**`--lines`** adds a *place*, `PATH:LINE`, for each function of a named address. The innermost
+function's comes from the line record that covers the byte, and each caller's from the `INLINE` record
+of the call that it made. A place is omitted if no record covers the byte, if LINE is 0, or if FILE is
+-1 or an id that the table doesn't have. The innermost one is also omitted inside an inlined call that
+was left out, unless that call only repeats part of a kept one.
+
 ## The console
 A *context* is a guest, or the hypervisor itself. The hypervisor starts each line with a stamp, such
 as `[cpu0 #17 r3]`. That says it's line 17 from processor 0, and that the context which the processor
@@ -59,13 +90,21 @@ In three cases the stamp itself may have been split, so such a line passes throu
 ## Symbol tables
 `--symbols` takes a table in Breakpad's text format, as `dump_syms` writes it, or a folder with `.sym`
 files in or below it. All of them are read at the start. A table is used for a load that has its
-module's name, and the build id from its `MODULE` or `INFO CODE_ID` line. Numbers in `FUNC` and an
-`INLINE`'s ranges are hex, and addresses count from the module's base.
+module's name, and the build id from its `MODULE` or `INFO CODE_ID` line. START, SIZE and
+PARAMETERS are hex, other numbers are decimal, and addresses count from the module's base.
 
     MODULE Linux x86_64 BUILD NAME
     INLINE_ORIGIN ID NAME
     FUNC START SIZE PARAMETERS NAME
     INLINE DEPTH LINE FILE ORIGIN START SIZE [START SIZE]...
+    FILE ID PATH
+    START SIZE LINE FILE
+
+The last is a *line record*, and belongs to the last `FUNC` before it. Where two of one `FUNC` overlap,
+one is kept, as with functions, and there's a warning. PATH is printed byte for byte. Only `--lines`
+reads `FILE` records, line records and an `INLINE`'s LINE and FILE. With it, the run stops if any is
+malformed, a `FILE` id repeats, a line record has no `FUNC` before it, or two tables for one build give
+different places.
 
 A link to a folder isn't searched when it's inside one that's given. Each link that's skipped gets a
 warning on standard error, and can be given with a `--symbols` of its own.
@@ -79,10 +118,10 @@ warning on standard error, and can be given with a `--symbols` of its own.
   first lines after it are lost, names can come from the last boot's modules. **Name contexts by
   boot,** as in `web@2`, to prevent that after every `switch`.
 - Lines have no checksum, so damage that leaves a line looking whole can give a wrong name. That may
-  be a changed digit in a load's base, or a `]` inside a context's name on a line with no address.
-  Two lines that ran together look like one if the second stamp is gone, or only `[cp` is left, or
-  its last bytes close a bracket in the first line's text. And a stamp that was split is believed if
-  it fits none of the three cases above.
+  be a changed digit in a load's base, or a `]` inside a context's name on a line with no address, as in
+  `switch vm1]2]`. Two lines that ran together look like one if the second stamp is gone, or only
+  `[cp` is left, or its last bytes close a bracket in the first line's text. And a stamp that was split
+  is believed if it fits none of the three cases above.
 - The hypervisor has to print its lines in the order that it stamps them. A line that arrives after a
   later load leaves its context uncertain until a `reset`, and one that arrives after a later line of
   its own processor is taken for a restart.
@@ -90,8 +129,9 @@ warning on standard error, and can be given with a `--symbols` of its own.
   cases above, its processor's names until the next `switch`.
 
 ## What's proved, and what's tested
-The proofs start from parsed stamps and tables and the addresses that were found, and end at the
-bytes of each rewritten line. These are proved:
+The proofs start from parsed stamps and tables, the addresses that were found and which of them were
+taken for return addresses. They end at the bytes of each rewritten line. An address's *byte* is the
+one before it for a return address, and otherwise its own. These are proved:
 - If the stamps that arrive tell the truth, then whichever lines were lost, a line's names come from
   its true context, and from exactly the modules that it had at that moment. That still holds after a
   restart, if the first stamp to arrive has a line number that repeats or goes back for its
@@ -106,11 +146,15 @@ bytes of each rewritten line. These are proved:
 - A line changes nothing for other processors or contexts, unless it shows a restart. Then nothing
   from before it is kept.
 - On a certain line that doesn't look like two, an address is printed as a function exactly when one
-  of the context's modules contains it, and the table for that module's name and build has a function
-  that covers it. The base, the function's start and the digits that are printed add up to the number
-  that was replaced.
-- Each inlined function that's printed covers the address, and they go as deep as the parsed table
-  does, with the innermost first.
+  of the context's modules contains its byte, and the table for that module's name and build has a
+  function that covers that byte. The base, the function's start and the digits that are printed add
+  up to the number that was replaced, return address or not.
+- Each inlined function that's printed covers the byte, and they go as deep as the parsed table does,
+  with the innermost first.
+- Beside each caller is the place that the parsed table has for the call that it made, and beside the
+  innermost function the one that it has for the byte. That's the table that gave the name. A place
+  that it lacks is omitted, and the others are printed.
+- With no TEXT, no address is taken for a return address.
 - Only a line's addresses change, apart from that note. If no stamp is found, nothing does.
 - Two build ids match just when they have all the same digits, in either case.
 - A parsed table is filed under each id of its build, or refused if it differs from one that's there.
@@ -121,16 +165,21 @@ Only tested:
   line. Lines that ran together are tried with each byte of a stamp lost, changed or added, and with
   its start or its end cut off. Whole stamps are tried with generated text around them.
 - That every address in a line is found, and that each is a whole word.
+- Telling which addresses follow a TEXT, which is compared with a plain search on generated lines.
+- Reading places, and only with `--lines`. On generated trees of calls, no place is beside another
+  function, and the innermost one is known just when the rules say so. Tables that only split their
+  line records differently are taken for the same.
 - Parsing tables, leaving out their overlaps, keeping each inlined call under its own caller, and
   reading every table that's given, with a warning for each link that's skipped.
 - Splitting the input into lines, keeping their ends and their order, and writing them out.
 - Live pipes, signals, exit codes and large inputs. A million lines against a table of 200,000
-  functions take 1.5 to 3 seconds, depending on the machine.
+  functions take 1 to 3 seconds, depending on the machine, and about half a second more with both
+  options.
 
 A simulated hypervisor that loses lines, runs damaged ones together and restarts also checks the
 exact output, and a plain model checks counters that go back, repeat and jump.
 
-Three things are checked at run time, and would stop the program: that an address is ASCII, that a
-table that's found in a folder is inside it, and that the count of a table's overlaps fits in 64 bits.
+Two things are checked at run time, and would stop the program: that a table that's found in a folder
+is inside it, and that the count of a table's overlaps fits in 64 bits.
 
 The tests' tables are written by hand or by a script. None came from `dump_syms` itself.

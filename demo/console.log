@@ -13,3 +13,6 @@
 [cpu0 #5 r0 switch host]
 [cpu0 #6 r1 load hv 0xffff800000000000 0x8000 5eed01]
 [cpu0 #7 r1] rip=ffff800000001034
+[cpu0 #8 r1] panic at ffff800000001210, called from:
+[cpu0 #9 r1]   [<ffff800000001340>]
+[cpu0 #10 r1]   [<ffff800000001060>]
