@@ -1,13 +1,10 @@
 # Notes
 
 ## Open questions about the spec
-- **Does a color code between two return addresses count as a space?** The ticket says so "before and
-  after TEXT". It counts anywhere after it, so a backtrace that colors each address is read whole.
-- **Does a call "only repeat part of a kept one" if its LINE or FILE differs?** It does if it calls
-  the same function, as before, so that `--lines` never changes a name. Its caller gets the kept
-  call's place.
-- **Is an inlined call "left out" where no call one level up covers it?** It isn't printed there, and
-  gets no warning. It counts as left out, or its line would be printed beside another function.
+- **Is a processor in `--start-in`'s context if some of its lines were lost?** The ticket says "until
+  its first `switch`", but a lost line may have been that switch, and rule 4 comes first. So the option
+  only counts for a processor whose first line to arrive is `#1`, and until its line number jumps.
+  One that's first heard at any other number, even `#0`, is unknown until its next `switch`.
 
 The owner has decided these, and README.md gives the limit that each sets:
 - The console's format and Breakpad's tables are right as they are, and so is what a lost line affects.
@@ -34,12 +31,16 @@ The owner has decided these, and README.md gives the limit that each sets:
 9. A place is only printed beside the function that it belongs to, from the table that gave the name.
 10. With neither `--return-after` nor `--lines`, no answer or warning depends on what they read, and
     they cost no time.
+11. Once a processor's `switch` has been read, `--start-in` has no say in which context it's running,
+    until a restart.
+12. Without `--start-in`, no processor's context is known before its first `switch`.
 
 For a return address, rules 1, 3 and 5 are about the byte before it.
 
 ## Other rules that a user would notice
 - A line number that repeats or goes back means that the hypervisor restarted, and everything is
-  forgotten. Nothing else is taken for a restart.
+  forgotten but the options. Nothing else is taken for a restart.
+- `--start-in`'s CONTEXT has to be UTF-8, as a stamp does, and may start with a dash.
 - A revision that goes back makes its context uncertain, as one that jumps does. Only the context's
   own reset or a restart ends that. A reset is believed at any revision.
 - A guest that's made again under an old name has to carry on from the old revision, with a reset.
@@ -61,6 +62,7 @@ For a return address, rules 1, 3 and 5 are about the byte before it.
 - Any number that looks like an address and falls in a module is named, even if it's really data.
 - A return address is only moved back into its call if `--return-after` marks it. One that stays as
   it is, such as `0x0`, still makes the next address a return address.
+- A color code between two return addresses counts as a space.
 - A word is ASCII letters, digits and `_`, and a color code is any terminal code that starts with
   ESC `[`. A TEXT can't start or end inside either. It may hold any bytes, and start with a dash.
 - Names of modules and contexts are one word with no brackets, and their case matters. A build id is
@@ -80,6 +82,9 @@ For a return address, rules 1, 3 and 5 are about the byte before it.
   else the one that's listed first. The other is left out whole, with a warning. So is any call
   one deeper that overlaps a call that's left out, unless that only repeats part of a kept one. Each
   range of an `INLINE` record counts as a call of its own.
+- A call can repeat part of a kept one even if its LINE or FILE differs, so `--lines` never changes a
+  name. Its caller gets the kept call's place.
+- Where no call one level up covers an inlined call, it counts as left out, but gets no warning.
 - A table that's malformed, two different tables for one build of a module, or a folder with no
   tables stops the run before it prints anything.
 - In a folder of tables, a link whose name ends in `.sym` is read as a table. It stops the run if
