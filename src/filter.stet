@@ -11,11 +11,18 @@ import ./wording
 
 pub type Filter { catalog: Catalog, markers: List<Marker>, machine: Machine }
 
-pub fn Filter.new(take catalog: Catalog, take markers: List<Marker> = []) -> Filter {
+pub fn Filter.new(
+  take catalog: Catalog,
+  take markers: List<Marker> = [],
+  take start_context: Text? = none,
+) -> Filter {
   claim identical(result.catalog, catalog) and result.markers == markers
-  claim every history: History { result.machine.agrees_with(history) }
+  claim result.machine.start_context == start_context
+  claim every history: History {
+    result.machine.agrees_with(history) == history.starts_in(start_context)
+  }
 
-  Filter { catalog, markers, machine: Machine.new() }
+  Filter { catalog, markers, machine: Machine.new(start_context) }
 }
 
 pub fn Filter.has_seen_stamp(self) -> Bool { not @machine.processors.is_empty() }

@@ -4,10 +4,19 @@ import ./stamps { Stamp }
 import ./symbols { Module }
 
 pub spec data History {
-  // The context that each line was printed in, by its processor and its number.
+  // The context that each line was printed in, by its processor and its number. Lines count
+  // from 1, so number 0 has the context that the processor started in.
   contexts: SpecMap<(Int, Int), Text>,
   // Each module that a context had at a revision.
   loaded: SpecSet<(Text, Int, Entry<Module>)>,
+}
+
+// If a start context is given, no processor started in any other.
+pub spec fn History.starts_in(self, start_context: Text?) -> Bool {
+  context = start_context else return true
+  every cpu: Int {
+    if @contexts.get((cpu, 0)) is some(first) { first == context }
+  }
 }
 
 pub spec fn History.had(self, context: Text, revision: Int, module: Entry<Module>) -> Bool {

@@ -23,11 +23,13 @@ type Guest {
   has_missed_change: Bool = false,
 }
 
-type Cpu { guest: Int = 0, line: Int = 0, is_followed: Bool = false, was_heard: Bool = false }
+type Cpu { guest: Int = 0, line: Int = 0, is_followed: Bool, was_heard: Bool = false }
 
-type Hypervisor {
-  cpus: List<Cpu> = List.filled(3, Cpu {}),
-  guests: List<Guest> = List.filled(3, Guest {}),
+type Hypervisor { cpus: List<Cpu>, guests: List<Guest> = List.filled(3, Guest {}) }
+
+// Each processor starts in g0, whether or not the filter was told so.
+fn Hypervisor.new(is_start_known: Bool) -> Hypervisor {
+  Hypervisor { cpus: List.filled(3, Cpu { is_followed: is_start_known }) }
 }
 
 type Action = talk | switch(guest: Int) | toggle(slot: Int, build: Int) | reset
@@ -139,16 +141,20 @@ fn Hypervisor.print_joined(edit self, edit rng: random.Rng, text: Str) -> (List<
 test "whichever lines are lost, each line is named truly or marked as uncertain" (seed: u64) {
   loss_percent = each(0, 3, 30)
   restart_percent = each(0, 2)
+  is_start_known = each(false, true)
+  catalog = catalog_of(tables.map(contents => contents.bytes))
   var rng = random.new(seed)
-  var filter = Filter.new(catalog_of(tables.map(contents => contents.bytes)))
-  var hypervisor = Hypervisor {}
+  var filter = Filter.new(catalog, start_context: if is_start_known { "g0" } else { none })
+  var hypervisor = Hypervisor.new(is_start_known)
   for _ in 0..300 {
     cpu_id = rng.below(3)
     is_lost = rng.below(100) < loss_percent
 
     // A restart can only be noticed if its first line to arrive has a number that goes back.
     would_show = not is_lost and hypervisor.cpus[cpu_id].was_heard
-    if would_show and rng.below(100) < restart_percent { hypervisor = Hypervisor {} }
+    if would_show and rng.below(100) < restart_percent {
+      hypervisor = Hypervisor.new(is_start_known)
+    }
 
     stamp = hypervisor.print(cpu_id, random_action(edit rng), is_lost)
     address = rng.below((slot_count + 1) * slot_size)

@@ -6,7 +6,7 @@ import ./symbols { Module }
 
 // Why a line's addresses can't be named.
 pub type Doubt =
-  | unknown_context        // The processor has lost a line since it last announced a switch.
+  | unknown_context        // Nothing says what the processor runs, or it has lost a line since.
   | unknown_modules(Text)  // This context has lost a change since it last announced a reset.
 
 // What's known about the moment when a line was printed.
@@ -18,6 +18,8 @@ pub data Processor { last_line: Counter, context: Text? }
 pub data Layout { revision: Counter, modules: SpanMap<Module> }
 
 pub type Machine {
+  // What each processor runs until its first switch, if the user has said.
+  pub readonly start_context: Text?,
   pub readonly processors: Map<Counter, Processor> = Map(),
   // A context that's uncertain is left out, so that its old modules can't be used by mistake.
   pub readonly layouts: Map<Text, Layout> = Map(),
@@ -29,10 +31,11 @@ pub type Machine {
 // All that the machine believes is true. A line that's lost changes neither of the two, so if every
 // line that arrives keeps this true, it holds whichever lines are lost.
 pub spec fn Machine.agrees_with(self, history: History) -> Bool {
-  (every cpu, processor in @processors {
-    processor.context is none
-      or history.contexts.get((cpu, processor.last_line)) == processor.context
-  })
+  history.starts_in(@start_context)
+    and (every cpu, processor in @processors {
+      processor.context is none
+        or history.contexts.get((cpu, processor.last_line)) == processor.context
+    })
     and every context, layout in @layouts {
       history.had_exactly(context, layout.revision, layout.modules.entries)
     }
@@ -43,9 +46,10 @@ pub spec fn Machine.shows_restart(self, stamp: Stamp) -> Bool {
 }
 
 // The stamp is true, and so is all that the machine believes. If the stamp shows a restart, the
-// history may be a new one, whatever the machine believed of the last.
+// history may be a new one with the same start, whatever the machine believed of the last.
 pub spec fn Machine.is_told_truth(self, history: History, stamp: Stamp) -> Bool {
-  history.printed(stamp) and (@agrees_with(history) or @shows_restart(stamp))
+  history.printed(stamp)
+    and (@agrees_with(history) or (@shows_restart(stamp) and history.starts_in(@start_context)))
 }
 
 // The line's revision follows on from the layout's, and its change fits the modules.
@@ -69,9 +73,14 @@ spec fn Machine.can_follow(self, context: Text, stamp: Stamp) -> Bool {
   follows_on(stamp, layout.revision, layout.modules.entries)
 }
 
-// The context that the line announces, or else that of its processor's line just before it.
+// The context that the line announces, or else that of its processor's line just before it. A line
+// #1 that follows none is in the start context.
 spec fn Machine.announced_context(self, stamp: Stamp) -> Text? {
   if stamp.announcement is some(:switch(context)) { return context }
+  if stamp.line == 1 and (@shows_restart(stamp) or not @processors.has(stamp.cpu)) {
+    return @start_context
+  }
+
   processor = try @processors.get(stamp.cpu)
   if stamp.line == processor.last_line + 1 { processor.context } else { none }
 }
@@ -92,10 +101,13 @@ pub spec fn Machine.after(self, stamp: Stamp) -> Machine {
   machine
 }
 
-pub fn Machine.new() -> Machine {
-  claim every history: History { result.agrees_with(history) }
+pub fn Machine.new(take start_context: Text? = none) -> Machine {
+  claim result.start_context == start_context
+  claim every history: History {
+    result.agrees_with(history) == history.starts_in(start_context)
+  }
 
-  Machine {}
+  Machine { start_context }
 }
 
 // Brings a context's layout up to a line of its own. Returns false if that can't be done.
@@ -128,7 +140,8 @@ fn Machine.is_restart(self, stamp: Stamp) -> Bool {
 // Returns the context that a line was printed in. Any lost line may have been a switch.
 fn Machine.context_of(self, stamp: Stamp) -> Text? {
   if stamp.announcement is some(:switch(context)) { return context }
-  processor = try @processors.get(stamp.cpu)
+  processor = @processors.get(stamp.cpu)
+    else return if stamp.line == 1 { @start_context } else { none }
   if stamp.line - 1 == processor.last_line { processor.context } else { none }
 }
 
@@ -178,7 +191,9 @@ pub fn Machine.observe(edit self, stamp: Stamp) -> View {
 
   claim if result is :certain(context) { @layouts.get(context)?.revision == stamp.revision }
 
-  // A restart leaves nothing but what its own line says.
+  claim @start_context == old @start_context
+
+  // A restart leaves nothing else but what its own line says.
   claim if (old self).shows_restart(stamp) {
     (every cpu, _ in @processors { cpu == stamp.cpu })
       and every context, _ in @layouts { result == :certain(context) }
@@ -196,7 +211,7 @@ pub fn Machine.observe(edit self, stamp: Stamp) -> View {
       }
   }
 
-  if @is_restart(stamp) { self = Machine.new() }
+  if @is_restart(stamp) { self = Machine.new(@start_context) }
 
   running = @context_of(stamp)
   @processors[stamp.cpu] = Processor { last_line: stamp.line, context: running }

@@ -14,8 +14,8 @@ fn Machine.known_at(edit self, line: Str) -> Text {
   }
 }
 
-fn after(lines: [Str]) -> Text {
-  var machine = Machine.new(), known = ""
+fn after(lines: [Str], start_context: Text? = none) -> Text {
+  var machine = Machine.new(start_context), known = ""
   for line in lines { known = machine.known_at(line) }
   known
 }
@@ -97,12 +97,42 @@ test "a restart ends every doubt from before it" {
   expect after_boot(["cpu1 #3 r5", "cpu0 #1 r0 switch a", "cpu1 #1 r0 switch b"]) == "b: "
 }
 
+fn from_host(lines: [Str]) -> Text { after(lines, start_context: "host") }
+
+const load_hv = "cpu0 #1 r1 load hv 0x100 0x100 aa"
+
+test "each processor runs the start context until its first switch" {
+  expect from_host(["cpu0 #1 r0"]) == "host: "
+  expect from_host([load_hv, each("cpu0 #2 r1", "cpu1 #1 r1")]) == "host: hv"
+  expect from_host([load_hv, "cpu0 #2 r0 switch a", "cpu0 #3 r0"]) == "a: "
+  expect from_host(["cpu0 #0 r0 switch a", "cpu0 #1 r0"]) == "a: "
+}
+
+test "a lost line may have been a switch out of the start context" {
+  expect from_host([load_hv, each("cpu0 #3 r1", "cpu1 #2 r1", "cpu1 #0 r1")]) == "which context?"
+  expect from_host([load_hv, "cpu0 #2 r0 switch a", "cpu0 #4 r1"]) == "which context?"
+  expect from_host([load_hv, "cpu1 #2 r2 unload hv 0x100", "cpu0 #2 r1"]) == "host: hv"
+}
+
+test "a processor that starts late doesn't end a doubt about the start context" {
+  expect from_host(["cpu1 #1 r1"]) == "host?"
+  expect from_host([load_hv, "cpu0 #2 r2", "cpu1 #1 r{each(0..3)}"]) == "host?"
+}
+
+test "after a restart, the start context is empty, and only a line #1 is known to be in it" {
+  guest = "cpu0 #2 r0 switch a"
+  expect from_host([load_hv, guest, "cpu0 #1 r0"]) == "host: "
+  expect from_host([load_hv, guest, "cpu0 #2 r0"]) == "which context?"
+  expect from_host([load_hv, guest, "cpu0 #2 r0", "cpu1 #1 r0"]) == "host: "
+}
+
 // A plain model of the rules in README.md and NOTES.md, for stamps that needn't tell the truth. A
 // module fills one slot, and is named "" while the slot is empty.
 type ModelCpu { line: Int? = none, guest: Int? = none }
 type ModelGuest { revision: Int = 0, slots: List<Text> = ["", ""], is_doubted: Bool = false }
 
 type Model {
+  start_guest: Int?,
   cpus: List<ModelCpu> = List.filled(2, ModelCpu {}),
   guests: List<ModelGuest> = List.filled(2, ModelGuest {}),
 }
@@ -127,10 +157,13 @@ fn ModelGuest.apply(edit self, revision: Int, action: Action) {
 }
 
 fn Model.known_at(edit self, cpu_id: Int, line: Int, revision: Int, action: Action) -> Text {
-  if @cpus[cpu_id].line is some(last) and line <= last { self = Model {} }
+  if @cpus[cpu_id].line is some(last) and line <= last {
+    self = Model { start_guest: @start_guest }
+  }
 
   edit cpu = @cpus[cpu_id]
   if cpu.line != line - 1 { cpu.guest = none }
+  if cpu.line is none and line == 1 { cpu.guest = @start_guest }
   if action is :switch(next) { cpu.guest = next }
   cpu.line = line
   id = cpu.guest else return "which context?"
@@ -144,7 +177,7 @@ fn Model.known_at(edit self, cpu_id: Int, line: Int, revision: Int, action: Acti
 // Returns the revision that would follow on from the guest's last line.
 fn Model.next_revision(self, cpu_id: Int, action: Action) -> Int {
   if action is :switch(next) { return @guests[next].revision }
-  id = @cpus[cpu_id].guest else return 0
+  id = @cpus[cpu_id].guest else @start_guest else return 0
   @guests[id].revision + if action is :talk { 0 } else { 1 }
 }
 
@@ -175,7 +208,9 @@ fn random_counter(edit rng: random.Rng, next: Int, wrong_percent: Int) -> Int {
 
 test "whatever the counters do, the machine agrees with a plain model" (seed: u64) {
   wrong_percent = each(3, 20)
-  var rng = random.new(seed), machine = Machine.new(), model = Model {}
+  start_guest: Int? = each(none, 0)
+  var rng = random.new(seed), model = Model { start_guest }
+  var machine = Machine.new(start_guest.map(id => "g{id}"))
   for _ in 0..300 {
     cpu_id = rng.below(2)
     action = random_action(edit rng)
