@@ -40,7 +40,8 @@ For a return address, rules 1, 3 and 5 are about the byte before it.
 ## Other rules that a user would notice
 - A line number that repeats or goes back means that the hypervisor restarted, and everything is
   forgotten but the options. Nothing else is taken for a restart.
-- `--start-in`'s CONTEXT has to be UTF-8, as a stamp does, and may start with a dash.
+- `--start-in`'s CONTEXT has to be UTF-8, as a stamp does, and may start with a dash. If the option
+  is repeated, only the last one is checked.
 - A revision that goes back makes its context uncertain, as one that jumps does. Only the context's
   own reset or a restart ends that. A reset is believed at any revision.
 - A guest that's made again under an old name has to carry on from the old revision, with a reset.

@@ -8,23 +8,34 @@ import system
 import ./breakpad
 import ./catalog { Catalog }
 import ./filter { Filter }
+import ./stamps
 
 // Replaces the addresses in a hypervisor's console output with function names.
 data Options {
   symbols: SymbolPaths,       // a Breakpad symbol table, or a folder with .sym files in or below it
+  start_in: cli.AnyText?,     // the context that each processor runs until its first switch
   return_after: MarkerTexts,  // text that return addresses follow, such as lr=
   lines: Bool,                // print each function's source file and line
   log: cli.FileOrDash?,       // the console output, or else standard input
 }
+  where start_in is none or context_named(start_in) is not none,
+    "--start-in has to be one word of UTF-8, with no brackets"
 
 type SymbolPaths = List<cli.File> where it.size > 0, "is needed at least once"
 type MarkerTexts = List<cli.AnyText> where it.all(marker => marker.text() != ""), "can't be empty"
 
 Options is cli.Cli {
-  symbols as "-s --symbols PATH", return_after as "--return-after TEXT", log as "LOG"
+  symbols as "-s --symbols PATH",
+  start_in as "--start-in CONTEXT",
+  return_after as "--return-after TEXT",
+  log as "LOG"
 }
 
 type Failure = bad_input(Text) | output_lost(Text) | reader_left
+
+fn context_named(argument: cli.AnyText?) -> Text? {
+  stamps.parse_context(system.raw_name_bytes((try argument).text()))
+}
 
 fn add_table(edit catalog: Catalog, path: Path, reads_places: Bool) {
   parsed = breakpad.parse(io.read(path), reads_places) catch breakpad.BadTable(bad) {
@@ -124,7 +135,8 @@ fn write_lines(edit filter: Filter, lines: [u8]) {
 
 fn run(options: Options) {
   markers = options.return_after.map(marker => system.raw_name_bytes(marker.text()))
-  var filter = Filter.new(read_catalog(options.symbols, options.lines), markers)
+  start_context = context_named(options.start_in)
+  var filter = Filter.new(read_catalog(options.symbols, options.lines), markers, start_context)
   (_, received) = sockets.until_signal([:int, :term, :hup], 1s, () => {
     filter_console(edit filter, options.log?.path()) catch io.Error { reason: :canceled, .. } {}
   })

@@ -34,6 +34,15 @@ fn parse_counter(word: Str, prefix: Str) -> Counter? {
 
 fn parse_hex(word: Str) -> u64? { (try word.strip_prefix("0x")).bytes.parse_digits_u64(16) }
 
+const brackets = ascii_set("[]")
+
+// Returns none if no switch could name this context.
+pub fn parse_context(name: [u8]) -> Text? {
+  context = try name.utf8()
+  if context.words().first() != context or name.find_in(brackets) is not none { return none }
+  context
+}
+
 fn parse_announcement(words: [Str]) -> Announcement? {
   match words {
     ["switch", context] => :switch(context)
@@ -119,7 +128,6 @@ data Damage {
   has_announcement_end: Bool = false,  // A `]` with no `[` ends an announcement.
 }
 
-const brackets = ascii_set("[]")
 const escape: u8 = 0x1b
 
 // Tells what's left of another stamp from ordinary text, such as `[cpu1]` or `vmcs[cpu_map[i]]`. A

@@ -130,3 +130,17 @@ test "a stamp that's cut short anywhere is no stamp" {
   line = "[cpu0 #12 r34 switch guest-12]"
   expect find(line[..each(0..line.size)]) is none
 }
+
+test "a context's name is accepted just when a switch can give it" {
+  byte = u8(each(0..256))
+  for name in [
+    concat([[byte]]),
+    concat(["a", [byte]]),
+    concat([[byte], "é"]),
+    concat(["a", [byte], "b"]),
+  ] {
+    announced = find(concat(["[cpu0 #1 r0 switch ", name, "]"]))?.stamp.announcement
+    is_given = announced is some(:switch(context)) and context.bytes == name
+    expect parse_context(name) == if is_given { name.utf8() } else { none }
+  }
+}
