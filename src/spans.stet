@@ -72,7 +72,17 @@ fn SpanMap.position(self, address: u64) -> Int {
   claim 0 <= result <= @entries.size
   claim every i in 0..@entries.size { (i < result) == (@entries[i].span.last < address) }
 
-  @entries.partition_point(entry => entry.span.last < address)
+  var low = 0, high = @entries.size
+  while low < high {
+    middle = low + (high - low) / 2
+
+    // A large table isn't in the cache, so ask for both of the entries that may be tried next.
+    @entries.prefetch(low + (middle - low) / 2)
+    @entries.prefetch(middle + 1 + (high - middle - 1) / 2)
+    if @entries[middle].span.last < address { low = middle + 1 } else { high = middle }
+  }
+
+  low
 }
 
 pub fn SpanMap.find(self, address: u64) -> read Entry<T>? {
