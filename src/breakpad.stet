@@ -76,8 +76,19 @@ fn Draft.from_header(line: Str, reads_places: Bool) -> Draft? {
   Draft { module: try fields.name(), builds: [build], reads_places }
 }
 
+const hex_digits = ascii_set("0123456789abcdefABCDEF")
+const max_address_digits = 16
+
+// Most of a table is line records. This spots the usual ones, whose START is sure to be valid.
+fn is_plain_line_record(line: [u8]) -> Bool {
+  digit_count = line.skip(0, hex_digits)
+  1 <= digit_count <= max_address_digits and line.get(digit_count) == ' ' and line.is_ascii()
+}
+
 // Only the records that are read as text have to be UTF-8.
 fn Draft.add_line(edit self, bytes: [u8]) {
+  if not @reads_places and is_plain_line_record(bytes) { return }
+
   record = bytes.trim_end()
   if record.is_empty() { return }
 

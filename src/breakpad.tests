@@ -342,3 +342,10 @@ test "the innermost place is known just where each call is printed, or repeats p
 test "a table's first mistake is reported, though its FILE records are read ahead" {
   expect parse(header + "FUNC 0\nFILE 0", reads_places: true) fails BadTable { line_number: 2, .. }
 }
+
+test "a line record needs a START that fits and has to be UTF-8, even if places aren't read" {
+  expect problem_in(each("ffffffffffffffff 1 5 0", "0ffffffffffffffff 1 5 0", "FACE é")) is none
+  expect problem_in(each("10000000000000000 1 5 0", " 0 8 5 0", "0x0 8 5 0", "0\t8 5 0"))
+    == :unknown_record
+  expect problem_in(concat(["0 8 5 ", [u8(0xff)]])) == :not_utf8
+}

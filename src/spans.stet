@@ -100,7 +100,9 @@ pub fn SpanMap.find(self, address: u64) -> read Entry<T>? {
 pub fn SpanMap.add(edit self, span: Span, take value: T) -> Bool {
   claim result == every entry in old @entries { not entry.span.overlaps(span) }
 
-  at = @position(span.first)
+  // A table's entries are added in order, and so need no search.
+  is_last = @entries.last() is some(last) and last.span.last < span.first
+  at = if is_last { @entries.size } else { @position(span.first) }
   if @entries.get(at) is some(next) and next.span.overlaps(span) { return false }
   @entries.insert(at, Entry { span, value })
   true
