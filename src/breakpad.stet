@@ -212,6 +212,8 @@ fn Draft.add_inline(edit self, edit fields: Fields) {
 // Of two entries that overlap, keeps the one that starts first, or else the one that's listed
 // first.
 fn without_overlaps<T>(take entries: List<Entry<T>>, edit overlap_count: Int) -> SpanMap<T> {
+  if spans.are_in_order(entries) { return SpanMap.of(entries) }
+
   entries.sort_by(entry => entry.span.first)
   var map = SpanMap<T>()
   for entry in take entries {

@@ -67,6 +67,21 @@ pub fn SpanMap.new<T>() -> SpanMap<T> {
   SpanMap { entries: [] }
 }
 
+// Says whether each entry ends before the next one starts.
+pub fn are_in_order<T>(entries: [Entry<T>]) -> Bool {
+  for at in 1..entries.size {
+    if entries[at].span.first <= entries[at - 1].span.last { return false }
+  }
+
+  true
+}
+
+pub fn SpanMap.of<T>(take entries: List<Entry<T>>) -> SpanMap<T> {
+  proved require are_in_order(entries)
+
+  SpanMap { entries }
+}
+
 // Returns the position of the first entry that doesn't end before the address.
 fn SpanMap.position(self, address: u64) -> Int {
   claim 0 <= result <= @entries.size
