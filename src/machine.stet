@@ -171,6 +171,19 @@ pub fn Machine.observe(edit self, stamp: Stamp) -> View {
   // A line is uncertain just when the rules say so.
   claim result == (old self).view_of(stamp)
 
+  // Only a switch gives a context to a line that follows a lost one, whatever the start context is.
+  claim if stamp.line > 1 and (old @processors).get(stamp.cpu)?.last_line != stamp.line - 1 {
+    stamp.announcement is some(:switch(_)) or result == :uncertain(:unknown_context)
+  }
+
+  // From a switch until a restart, the start context has no say in what a processor is running.
+  claim if stamp.announcement is some(:switch(context)) {
+    @processors[stamp.cpu].context == context
+  } else if (old @processors).get(stamp.cpu) is some(before) and stamp.line > before.last_line {
+    @processors[stamp.cpu].context
+      == if stamp.line == before.last_line + 1 { before.context } else { none }
+  }
+
   // A line that's uncertain leaves its processor or its context in doubt.
   claim @processors.get(stamp.cpu)
     == Processor { last_line: stamp.line, context: (old self).announced_context(stamp) }
