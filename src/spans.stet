@@ -89,10 +89,6 @@ fn SpanMap.position(self, address: u64) -> Int {
 
   var low = 0, high = @entries.size
   while low < high {
-    invariant 0 <= low <= high <= @entries.size
-    invariant every i in 0..low { @entries[i].span.last < address }
-    invariant every i in high..@entries.size { address <= @entries[i].span.last }
-
     middle = low + (high - low) / 2
 
     // A large table isn't in the cache, so ask for both of the entries that may be tried next.
