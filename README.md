@@ -52,6 +52,27 @@ of the call that it made. A place is omitted if no record covers the byte, if LI
 -1 or an id that the table doesn't have. The innermost one is also omitted inside an inlined call that
 was left out, unless that call only repeats part of a kept one.
 
+## Crashes during boot
+A processor has no `switch` to announce until it first enters a guest, so until then its context is
+unknown and its loads are ignored. **`--start-in CONTEXT`** says what it's running.
+
+    tmp/main --symbols demo/symbols --start-in host demo/boot.log
+
+That prints:
+
+    [cpu0 #1 r1 load hv 0xffff800000000000 0x8000 5eed01]
+    [cpu1 #1 r1] panic at hv!panic+0x10
+    [cpu2 #2 r1] panic at ffff800000001210 [uncertain: cpu2's context is unknown]
+
+From its line `#1` until its first `switch`, a processor's addresses are named from CONTEXT's modules,
+and its loads, unloads and resets apply to CONTEXT. That goes for every processor, however late it
+starts, and afresh after a restart. A lost line may have been a `switch`, so a processor that loses
+one is unknown until its next `switch`, as usual. Above, cpu2 lost its first.
+
+CONTEXT is the same context that `switch CONTEXT` names, and starts at revision 0 with no modules. One
+that no `switch` could name, because it's empty or has white space or a square bracket, is a wrong
+option. If the option is repeated, the last one counts. It works with `--lines` and `--return-after`.
+
 ## The console
 A *context* is a guest, or the hypervisor itself. The hypervisor starts each line with a stamp, such
 as `[cpu0 #17 r3]`. That says it's line 17 from processor 0, and that the context which the processor
@@ -116,7 +137,9 @@ warning on standard error, and can be given with a `--symbols` of its own.
 - A guest doesn't see the hypervisor's modules. The hypervisor is a context like any other.
 - Stamps have no boot number, so a restart only shows when a line number repeats or goes back. If the
   first lines after it are lost, names can come from the last boot's modules. **Name contexts by
-  boot,** as in `web@2`, to prevent that after every `switch`.
+  boot,** as in `web@2`, to prevent that after every `switch`. That doesn't protect the context that
+  `--start-in` gives, which has one name for every boot.
+- `--start-in` is believed. If a processor really starts in another context, names can be wrong.
 - Lines have no checksum, so damage that leaves a line looking whole can give a wrong name. That may
   be a changed digit in a load's base, or a `]` inside a context's name on a line with no address, as in
   `switch vm1]2]`. Two lines that ran together look like one if the second stamp is gone, or only
@@ -132,10 +155,13 @@ warning on standard error, and can be given with a `--symbols` of its own.
 The proofs start from parsed stamps and tables, the addresses that were found and which of them were
 taken for return addresses. They end at the bytes of each rewritten line. An address's *byte* is the
 one before it for a return address, and otherwise its own. These are proved:
-- If the stamps that arrive tell the truth, then whichever lines were lost, a line's names come from
-  its true context, and from exactly the modules that it had at that moment. That still holds after a
-  restart, if the first stamp to arrive has a line number that repeats or goes back for its
-  processor. Otherwise, names may be wrong until such a stamp arrives.
+- If the stamps that arrive tell the truth, and so does any `--start-in`, then whichever lines were
+  lost, a line's names come from its true context, and from exactly the modules that it had at that
+  moment. That still holds after a restart, if the first stamp to arrive has a line number that
+  repeats or goes back for its processor. Otherwise, names may be wrong until such a stamp arrives.
+- If a processor's first line is `#1` and isn't a switch, it's in `--start-in`'s context, or without
+  the option in an unknown one. From a switch until a restart, the processor is in the context that it
+  last switched to, or after a lost line in an unknown one, whatever the option says.
 - A line's context or modules are unknown just when the rules above and in NOTES.md say so. It then
   gets no names, and gets its note if it has an address or an announcement.
 - A line that's found to look like two run together gets no names either. If its context and modules
@@ -144,7 +170,7 @@ one before it for a return address, and otherwise its own. These are proved:
 - An uncertain context stays uncertain until its own reset or a restart, and a processor's context
   stays unknown until its next switch, whatever the other stamps say.
 - A line changes nothing for other processors or contexts, unless it shows a restart. Then nothing
-  from before it is kept.
+  from earlier lines is kept.
 - On a certain line that doesn't look like two, an address is printed as a function exactly when one
   of the context's modules contains its byte, and the table for that module's name and build has a
   function that covers that byte. The base, the function's start and the digits that are printed add
@@ -164,7 +190,8 @@ Only tested:
 - Finding and parsing a line's stamp, noticing a damaged one, and telling whether that loses the
   line. Lines that ran together are tried with each byte of a stamp lost, changed or added, and with
   its start or its end cut off. Whole stamps are tried with generated text around them.
-- That every address in a line is found, and that each is a whole word.
+- Reading `--start-in` from the command line, and refusing a name that no `switch` could give.
+, and that each is a whole word.
 - Telling which addresses follow a TEXT, which is compared with a plain search on generated lines.
 - Reading places, and only with `--lines`. On generated trees of calls, no place is beside another
   function, and the innermost one is known just when the rules say so. Tables that only split their
@@ -173,11 +200,12 @@ Only tested:
   reading every table that's given, with a warning for each link that's skipped.
 - Splitting the input into lines, keeping their ends and their order, and writing them out.
 - Live pipes, signals, exit codes and large inputs. A million lines against a table of 200,000
-  functions take 1 to 3 seconds, depending on the machine, and about half a second more with both
-  options.
+  functions take 1 to 3 seconds, depending on the machine, and about half a second more with
+  `--lines` and `--return-after`.
 
 A simulated hypervisor that loses lines, runs damaged ones together and restarts also checks the
-exact output, and a plain model checks counters that go back, repeat and jump.
+exact output, and a plain model checks counters that go back, repeat and jump. Both run with and
+without a start context.
 
 Two things are checked at run time, and would stop the program: that a table that's found in a folder
 is inside it, and that the count of a table's overlaps fits in 64 bits.

@@ -51,6 +51,13 @@ for line in range(3, 1_000_000):
     lines.append((f"{stamp}{BASE + number * 0x40 + 0x11:#x}", stamp + named(number)))
 check("a million lines", lines)
 
+lines = unchanged([f"[cpu0 #1 r1 load kernel {BASE:#x} {FUNCTIONS * 0x40:#x} aa]"])
+for cpu in range(1, 1_000_000):
+    number = cpu * 7919 % FUNCTIONS
+    stamp = f"[cpu{cpu} #1 r1] rip="
+    lines.append((f"{stamp}{BASE + number * 0x40 + 0x11:#x}", stamp + named(number)))
+check("a million processors that never switch", lines, ["--start-in", "host"])
+
 stamp = "[cpu0 #3 r1]"
 long_line = (stamp + f" {BASE + 0x11:x}" * 1_000_000, stamp + f" {named(0)}" * 1_000_000)
 check("a million addresses on one line", unchanged(BOOT) + [long_line])
