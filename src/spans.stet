@@ -87,14 +87,16 @@ fn SpanMap.position(self, address: u64) -> Int {
   claim 0 <= result <= @entries.size
   claim every i in 0..@entries.size { (i < result) == (@entries[i].span.last < address) }
 
-  var low = 0, high = @entries.size
-  while low < high {
-    middle = low + (high - low) / 2
+  var low = 0, count = @entries.size
+  while count > 0 {
+    half = count / 2
+    step = count - half
 
     // A large table isn't in the cache, so ask for both of the entries that may be tried next.
-    @entries.prefetch(low + (middle - low) / 2)
-    @entries.prefetch(middle + 1 + (high - middle - 1) / 2)
-    if @entries[middle].span.last < address { low = middle + 1 } else { high = middle }
+    @entries.prefetch(low + half / 2)
+    @entries.prefetch(low + step + half / 2)
+    low += step * Int(@entries[low + half].span.last < address)  // A branch here is slower.
+    count = half
   }
 
   low
