@@ -152,35 +152,39 @@ warning on standard error, and can be given with a `--symbols` of its own.
   cases above, its processor's names until the next `switch`.
 
 ## What's proved, and what's tested
-The proofs start from parsed stamps and tables, the addresses that were found and which of them were
-taken for return addresses. They end at the bytes of each rewritten line. An address's *byte* is the
-one before it for a return address, and otherwise its own. These are proved:
+The proofs cover how each line is rewritten once it's been read. Reading the options, the tables and
+the line's stamp, finding its addresses and telling which are return addresses are only tested.
+
+Below, a *restart* is one that shows, because a processor's line number repeats or goes back. An
+address's *byte* is the one before it for a return address, and otherwise its own. These are proved:
 - If the stamps that arrive tell the truth, and so does any `--start-in`, then whichever lines were
   lost, a line's names come from its true context, and from exactly the modules that it had at that
-  moment. That still holds after a restart, if the first stamp to arrive has a line number that
-  repeats or goes back for its processor. Otherwise, names may be wrong until such a stamp arrives.
-- If a processor's first line is `#1` and isn't a switch, it's in `--start-in`'s context, or without
-  the option in an unknown one. From a switch until a restart, the processor is in the context that it
-  last switched to, or after a lost line in an unknown one, whatever the option says.
+  moment. When the hypervisor boots again, this holds from the line that shows the restart. Any of the
+  new boot's lines that arrive before that one may get wrong names.
+- If the first line to arrive from a processor is `#1` and isn't a switch, it's in `--start-in`'s
+  context. Without the option, its context is unknown.
+- From a processor's switch until a restart, `--start-in` has no say. The processor is in the context
+  that it last switched to, or in an unknown one if it has lost a line since.
 - A line's context or modules are unknown just when the rules above and in NOTES.md say so. It then
   gets no names, and gets its note if it has an address or an announcement.
 - A line that's found to look like two run together gets no names either. If its context and modules
   are known, it gets its own note just when it has an address.
 - Once a line's stamp is found, only that stamp affects later lines, whatever text is around it.
-- An uncertain context stays uncertain until its own reset or a restart, and a processor's context
-  stays unknown until its next switch, whatever the other stamps say.
+- Once a context's modules are unknown, they stay so until its own reset or a restart. Once a
+  processor's context is unknown, it stays so until its own switch or a restart.
 - A line changes nothing for other processors or contexts, unless it shows a restart. Then nothing
   from earlier lines is kept.
-- On a certain line that doesn't look like two, an address is printed as a function exactly when one
-  of the context's modules contains its byte, and the table for that module's name and build has a
-  function that covers that byte. The base, the function's start and the digits that are printed add
-  up to the number that was replaced, return address or not.
-- Each inlined function that's printed covers the byte, and they go as deep as the parsed table does,
-  with the innermost first.
+- On a line that isn't uncertain in any of those ways, an address gets a name exactly when one of the
+  context's modules contains its byte, and the table for that module's name and build has a function
+  that covers that byte.
+- The module's base, the function's start and the printed offset add up to the address that was
+  replaced, return address or not.
+- The inlined calls that cover the byte are printed, innermost first. If none covers it at some depth,
+  no deeper one is printed.
 - Beside each caller is the place that the parsed table has for the call that it made, and beside the
   innermost function the one that it has for the byte. That's the table that gave the name. A place
   that it lacks is omitted, and the others are printed.
-- With no TEXT, no address is taken for a return address.
+- Without `--return-after`, no address is taken for a return address.
 - Only a line's addresses change, apart from that note. If no stamp is found, nothing does.
 - Two build ids match just when they have all the same digits, in either case.
 - A parsed table is filed under each id of its build, or refused if it differs from one that's there.
@@ -190,8 +194,8 @@ Only tested:
 - Finding and parsing a line's stamp, noticing a damaged one, and telling whether that loses the
   line. Lines that ran together are tried with each byte of a stamp lost, changed or added, and with
   its start or its end cut off. Whole stamps are tried with generated text around them.
-- Reading `--start-in` from the command line, and refusing a name that no `switch` could give.
-, and that each is a whole word.
+- Reading the options and passing them on, and refusing a `--start-in` that no `switch` could name.
+- That every address in a line is found, and that each is a whole word.
 - Telling which addresses follow a TEXT, which is compared with a plain search on generated lines.
 - Reading places, and only with `--lines`. On generated trees of calls, no place is beside another
   function, and the innermost one is known just when the rules say so. Tables that only split their
