@@ -185,7 +185,8 @@ address's *byte* is the one before it for a return address, and otherwise its ow
   innermost function the one that it has for the byte. That's the table that gave the name. A place
   that it lacks is omitted, and the others are printed.
 - Without `--return-after`, no address is taken for a return address.
-- Only a line's addresses change, apart from that note. If no stamp is found, nothing does.
+- Only a line's addresses change, apart from an `[uncertain: …]` note. A line with no stamp is
+  unchanged.
 - Two build ids match just when they have all the same digits, in either case.
 - A parsed table is filed under each id of its build, or refused if it differs from one that's there.
 - No index or sum in this program's own code can fail, apart from the count that's mentioned below.
