@@ -113,17 +113,17 @@ fn with_lines(records: Str, offset: Int) -> Text? {
 }
 
 test "each caller gets the place of the call that it made" with scenarios {
-  expect with_lines("INLINE 0 5 0 0 10 8\nINLINE 1 6 1 1 12 2", 0x12)
+  expect with_lines("INLINE 0 5 0 0 10 8\nINLINE 1 6 1 1 12 2\n", 0x12)
     == "hv!f+0x12 (inner inlined in outer at outer.h:6 inlined in f at f.c:5)"
 }
 
 test "a caller's unknown place is omitted, and the others are printed" with scenarios {
-  expect with_lines("INLINE 0 5 0 0 10 8\nINLINE 1 {each("0 1", "6 -1", "6 2")} 1 12 2", 0x12)
+  expect with_lines("INLINE 0 5 0 0 10 8\nINLINE 1 {each("0 1", "6 -1", "6 2")} 1 12 2\n", 0x12)
     == "hv!f+0x12 (inner inlined in outer inlined in f at f.c:5)"
 }
 
 test "a call that's repeated from another place keeps its own calls" with scenarios {
-  expect with_lines("INLINE 0 5 0 0 10 8\nINLINE 0 9 0 0 10 4\nINLINE 1 6 1 1 12 2", 0x12)
+  expect with_lines("INLINE 0 5 0 0 10 8\nINLINE 0 9 0 0 10 4\nINLINE 1 6 1 1 12 2\n", 0x12)
     == "hv!f+0x12 (inner inlined in outer at outer.h:6 inlined in f at f.c:5)"
 }
 
@@ -231,7 +231,7 @@ test "a line record or a call that's left out costs the innermost place" with sc
 }
 
 test "the line of a call that runs past its caller isn't given to another" with scenarios {
-  records = "INLINE 0 5 0 0 10 8\nINLINE 1 6 1 1 14 8\n10 10 7 1"
+  records = "INLINE 0 5 0 0 10 8\nINLINE 1 6 1 1 14 8\n10 10 7 1\n"
   expect with_lines(records, 0x18) == "hv!f+0x18"
   expect with_lines(records, 0x1c) == "hv!f+0x1c (at outer.h:7)"
 }

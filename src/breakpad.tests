@@ -17,7 +17,7 @@ test "a function covers its size and no more, in whatever order it's listed" {
   expect name_at(records, each(0, 0xf, 0x18, 0x2f, 0x40)) is none
 }
 
-expect name_at("FUNC ffffffffffffff00 100 0 top", u64.max_value()) == "top"
+expect name_at("FUNC ffffffffffffff00 100 0 top\n", u64.max_value()) == "top"
 
 test "records that give no function's extent name nothing" {
   records = """
@@ -59,24 +59,25 @@ test "inlined calls nest by depth, whether they're listed as a tree or by depth"
 }
 
 test "a function that's left out takes its inlined calls with it" {
-  records = "FUNC 0 40 0 f\nFUNC 10 {each("0", "8")} 0 dropped\nINLINE 0 5 0 0 10 8"
+  records = "FUNC 0 40 0 f\nFUNC 10 {each("0", "8")} 0 dropped\nINLINE 0 5 0 0 10 8\n"
   expect inlined_at(records, 0x10).is_empty()
 }
 
 test "an inlined call needs a function" {
-  expect parse(header + origins + "INLINE 0 5 0 0 10 8") fails BadTable {
+  expect parse(header + origins + "INLINE 0 5 0 0 10 8\n") fails BadTable {
     line_number: 5,
     problem: :no_caller,
   }
 }
 
 test "a table has to start with its module" {
-  contents = each("", "FUNC 10 8 0 f", "MODULE Linux x86_64 AB12", "MODULE Linux x86_64 v1 net")
+  contents =
+    each("", "FUNC 10 8 0 f\n", "MODULE Linux x86_64 AB12\n", "MODULE Linux x86_64 v1 net\n")
   expect parse(contents) fails BadTable { line_number: 1, problem: :no_module }
 }
 
 fn problem_in(record: [u8], reads_places: Bool = false) -> Problem? {
-  _ = parse(concat([header, origins, "FUNC 0 8 0 f\n", record]), reads_places) catch e {
+  _ = parse(concat([header, origins, "FUNC 0 8 0 f\n", record, "\n"]), reads_places) catch e {
     expect e.line_number == 6
     return e.problem
   }
@@ -136,20 +137,20 @@ test "each offset belongs to the function or call that a plain walk finds" (rang
 }
 
 test "an inlined call that overlaps another keeps its other ranges" {
-  records = "FUNC 0 40 0 f\nINLINE 0 5 0 0 10 8\nINLINE 0 7 0 7 14 8 30 4"
+  records = "FUNC 0 40 0 f\nINLINE 0 5 0 0 10 8\nINLINE 0 7 0 7 14 8 30 4\n"
   expect inlined_at(records, 0x14) == ["outer"]
   expect inlined_at(records, 0x18).is_empty()
   expect inlined_at(records, 0x30) == ["other"]
 }
 
 test "an inlined call that's left out takes its own calls with it" {
-  records = "FUNC 0 40 0 f\nINLINE 0 5 0 7 8 10\nINLINE 0 6 0 0 10 10\nINLINE 1 7 0 1 10 2"
+  records = "FUNC 0 40 0 f\nINLINE 0 5 0 7 8 10\nINLINE 0 6 0 0 10 10\nINLINE 1 7 0 1 10 2\n"
   expect inlined_at(records, 0x10) == ["other"]
   expect parse(header + origins + records).overlap_count == 2
 }
 
 test "an inlined call that's listed twice keeps its own calls" {
-  records = "FUNC 0 40 0 f\nINLINE 0 5 0 0 10 8 10 {each("8", "4")}\nINLINE 1 7 0 1 10 2"
+  records = "FUNC 0 40 0 f\nINLINE 0 5 0 0 10 8 10 {each("8", "4")}\nINLINE 1 7 0 1 10 2\n"
   expect inlined_at(records, 0x10) == ["outer", "inner(int, int)"]
 }
 
@@ -198,14 +199,14 @@ test "an inlined call is only ever listed under its own caller" (choices: List<(
 }
 
 test "a source path that isn't UTF-8 doesn't spoil its table" {
-  contents = concat([header, "FILE 0 /home/", [u8(0xe3), 0xef], "/net.c\nFUNC 0 8 0 f"])
+  contents = concat([header, "FILE 0 /home/", [u8(0xe3), 0xef], "/net.c\nFUNC 0 8 0 f\n"])
   expect parse(contents).symbols.functions.find(0)?.value.name == "f"
 }
 
 test "a record that isn't used changes nothing, whatever bytes it holds" (bytes: List<u8>) {
   start = each("FILE 0 ", "PUBLIC 10 0 ", "STACK ", "INFO GENERATOR ")
   record = concat([start, bytes.filter(byte => byte != '\n')])
-  expect parse(concat([header, record, "\nFUNC 0 8 0 f"])) == parse(header + "FUNC 0 8 0 f")
+  expect parse(concat([header, record, "\nFUNC 0 8 0 f\n"])) == parse(header + "FUNC 0 8 0 f\n")
 }
 
 fn expect_only_places_refuse(record: [u8], problem: Problem) {
@@ -219,7 +220,7 @@ test "a malformed FILE only matters if places are read" {
 }
 
 test "a repeated FILE id only matters if places are read" {
-  contents = header + "FILE 1 a.c\nFILE {each("1 a.c", "01 b.c")}"
+  contents = header + "FILE 1 a.c\nFILE {each("1 a.c", "01 b.c")}\n"
   expect parse(contents, reads_places: true) fails BadTable { line_number: 3, problem: :bad_file }
   expect parse(contents) == parse(header)
 }
@@ -240,13 +241,13 @@ test "a line record has four fields, and fits in the address space" {
 }
 
 test "a line record before any FUNC only matters if places are read" {
-  contents = header + "0 {each("0", "8")} 5 0\nFUNC 0 8 0 f"
+  contents = header + "0 {each("0", "8")} 5 0\nFUNC 0 8 0 f\n"
   expect parse(contents, reads_places: true) fails BadTable {
     line_number: 2,
     problem: :no_function,
   }
 
-  expect parse(contents) == parse(header + "FUNC 0 8 0 f")
+  expect parse(contents) == parse(header + "FUNC 0 8 0 f\n")
 }
 
 fn line_at(records: Str, offset: u64) -> Int? {
@@ -340,7 +341,10 @@ test "the innermost place is known just where each call is printed, or repeats p
 }
 
 test "a table's first mistake is reported, though its FILE records are read ahead" {
-  expect parse(header + "FUNC 0\nFILE 0", reads_places: true) fails BadTable { line_number: 2, .. }
+  expect parse(header + "FUNC 0\nFILE 0\n", reads_places: true) fails BadTable {
+    line_number: 2,
+    ..,
+  }
 }
 
 test "a line record needs a START that fits and has to be UTF-8, even if places aren't read" {

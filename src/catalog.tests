@@ -8,7 +8,7 @@ test "two tables can't disagree about one build" {
   expect catalog_of([disk_table, disk_table.replace("seek", "spin")]) fails Conflict { .. }
 }
 
-const call_table = disk_table + "\nFILE 0 a.c\nINLINE_ORIGIN 0 g\nINLINE 0 5 0 0 10 8\n0 80 7 0"
+const call_table = disk_table + "FILE 0 a.c\nINLINE_ORIGIN 0 g\nINLINE 0 5 0 0 10 8\n0 80 7 0\n"
 
 test "tables that give different places only disagree if places are read" {
   (from, to) = each(("a.c", "b.c"), ("0 5 0", "0 6 0"), ("7 0", "8 0"), ("\n0 80 7 0", ""))

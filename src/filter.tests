@@ -232,8 +232,8 @@ test "a stamp that a ] splits before its announcement's first word ends is lost"
 test "a path is printed byte for byte" (bytes: List<u8>) {
   middle = bytes.filter(byte => byte != '\n')
   path = concat([each("", " "), middle, [u8(0xe3)], each("", " \t")])
-  contents = concat([disk_table, "\nINLINE_ORIGIN 0 g\nINLINE 0 7 3 0 0 8\nFILE 3 ", path])
-  catalog = catalog_of([concat([contents, each("", "\n", "\r\n")])], reads_places: true)
+  contents = concat([disk_table, "INLINE_ORIGIN 0 g\nINLINE 0 7 3 0 0 8\nFILE 3 ", path])
+  catalog = catalog_of([concat([contents, each("\n", "\r\n")])], reads_places: true)
   var filter = Filter.new(catalog), output = List<u8>()
   filter.rewrite(boot + "[cpu1 #3 r1] 0x1000", edit output)
   expect output == concat([boot, "[cpu1 #3 r1] disk!seek+0x0 (g inlined in seek at ", path, ":7)"])

@@ -12,9 +12,9 @@ const slot_size = 0x10
 
 // A module's one function covers offsets 4 to 11, and there's no table for build 3.
 const tables: List<Text> = [
-  "MODULE Linux x86_64 0 net\nFUNC 4 8 0 net_v0",
-  "MODULE Linux x86_64 1 net\nFUNC 4 8 0 net_v1",
-  "MODULE Linux x86_64 2 net\nFUNC 4 8 0 net_v2",
+  "MODULE Linux x86_64 0 net\nFUNC 4 8 0 net_v0\n",
+  "MODULE Linux x86_64 1 net\nFUNC 4 8 0 net_v1\n",
+  "MODULE Linux x86_64 2 net\nFUNC 4 8 0 net_v2\n",
 ]
 
 type Guest {

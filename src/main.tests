@@ -23,9 +23,9 @@ fn with_tool(scene: fn()) {
       ("store/net.sym", net_table),
       ("store/disk.sym/BB/disk.sym", disk_table),
       ("store/README", "This isn't a table."),
-      ("bad.sym", disk_table + "\nFUNC 80"),
+      ("bad.sym", disk_table + "FUNC 80\n"),
       ("changed.sym", disk_table.replace("seek", "spin")),
-      ("aliased.sym", disk_table + "\nFUNC 0 80 0 alias"),
+      ("aliased.sym", disk_table + "FUNC 0 80 0 alias\n"),
     ],
     scene,
   )
@@ -61,8 +61,8 @@ test "a console with no stamps passes through with a warning" with scenarios {
 }
 
 // The start of demo/console.log, and the functions that are at 0xc0000110 in web and in db.
-const demo_net_table = "MODULE Linux x86_64 A11CE5 net.ko\nFUNC 100 80 0 net_poll"
-const demo_disk_table = "MODULE Linux x86_64 D15C02 disk.ko\nFUNC 100 c0 0 disk_read"
+const demo_net_table = "MODULE Linux x86_64 A11CE5 net.ko\nFUNC 100 80 0 net_poll\n"
+const demo_disk_table = "MODULE Linux x86_64 D15C02 disk.ko\nFUNC 100 c0 0 disk_read\n"
 const demo_boot = """
   [cpu0 #1 r0 switch web]
   [cpu0 #2 r1 load net.ko 0xc0000000 0x1000 a11ce5]
@@ -260,7 +260,7 @@ table Link | place: Str    | target: Str {
 test "each link that's skipped gets one warning, and changes nothing else" (links: List<Link>)
     with scenarios {
   // The folder has a table, or none, or one that stops the run.
-  contents: Str? = each(net_table, none, "FUNC")
+  contents: Str? = each(net_table, none, "FUNC\n")
   command = each("-s syms logs/console", "-s syms -s syms logs/console")
   with_tool(() => {
     io.make_folders("syms/old")

@@ -11,9 +11,10 @@ pub const net_table = """
   INLINE 0 5 0 0 18 8
   INLINE 1 6 0 1 1a 2
   FUNC 40 1000 0 send
+
   """
 
-pub const disk_table = "MODULE Linux x86_64 BB disk\nFUNC 0 80 0 seek"
+pub const disk_table = "MODULE Linux x86_64 BB disk\nFUNC 0 80 0 seek\n"
 
 pub fn catalog_of(tables: [[u8]], reads_places: Bool = false) -> Catalog {
   var catalog = Catalog.new()
