@@ -271,3 +271,13 @@ test "a place comes from the table that gave the name" with scenarios {
   expect run_after(web_boot, [net_table, other_build], "--lines", lines).stdout.cut(']').1
     == " net.ko!net_poll+0x0 (at net/poll.c:41) net.ko!net_poll+0x0 (at poll.c:41)"
 }
+
+test "a table that's cut short stops the run, with or without --lines" with scenarios {
+  (records, line_number) =
+    each(("FUNC 1000 180 0 handle_e", 7), ("FUNC 1000 180 0 handle_exit\n1000 20 8", 8))
+  line = "[cpu0 #3 r1] 0xa0001034\n"
+  expect run_after(host_boot, [hv_header + records], each("", "--lines"), line) == CommandResult {
+    exit_code: 2,
+    stderr: "crashnames: syms/0.sym:{line_number}: the table is cut short: this line has no newline\n",
+  }
+}
