@@ -325,6 +325,9 @@ fn Draft.finish(take self) -> Parsed {
 
 // Unless it `reads_places`, it doesn't look at them at all, and they're all unknown.
 pub fn parse(contents: [u8], reads_places: Bool = false) -> Parsed {
+  // A table that ends partway through a line never gives a name.
+  claim if succeeds { contents.last() == '\n' }
+
   var draft: Draft? = none, line_number = 0
   for bytes in contents.split('\n') {
     line_number += 1

@@ -353,3 +353,49 @@ test "a line record needs a START that fits and has to be UTF-8, even if places 
     == :unknown_record
   expect problem_in(concat(["0 8 5 ", [u8(0xff)]])) == :not_utf8
 }
+
+fn refusal(contents: [u8], reads_places: Bool) -> BadTable? {
+  _ = parse(contents, reads_places) catch bad { return bad }
+  none
+}
+
+fn expect_cut_short(contents: [u8], reads_places: Bool) {
+  expect refusal(contents, reads_places) is some(bad)
+    and bad.line_number == contents.count(byte => byte == '\n') + 1
+    and bad.problem.message.contains("cut short")
+}
+
+test "a table is refused just when it's cut partway through a line" {
+  reads_places = each(false, true)
+  records = """
+    INFO CODE_ID 12ab
+    FILE 0 é.c
+    FUNC m 0 40 0 café
+    INLINE 0 15 0 0 10 18 30 10
+    0 40 15 0
+
+    PUBLIC 40 0 label
+    STACK CFI INIT 10 4 .cfa: $rsp 8 +
+
+    """
+  contents = (header + origins + records).replace("\n", each("\n", "\r\n")).into_bytes()
+  for size in 1..=contents.size {
+    if contents[size - 1] == '\n' {
+      expect refusal(contents[..size], reads_places) is none
+    } else {
+      expect_cut_short(contents[..size], reads_places)
+    }
+  }
+}
+
+test "whatever an unfinished line holds, it's reported unless an earlier one is wrong" (
+  bytes: List<u8>,
+  reads_places: Bool,
+) {
+  unfinished = concat([bytes.filter(byte => byte != '\n'), each(" ", "\r", "0")])
+  expect_cut_short(concat([each("", header), unfinished]), reads_places)
+  expect refusal(concat(["MODULE\n", unfinished]), reads_places)
+    == BadTable { line_number: 1, problem: :no_module }
+  expect refusal(concat([header, "FUNC 0\n", unfinished]), reads_places)
+    == BadTable { line_number: 2, problem: :bad_function }
+}
