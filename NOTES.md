@@ -34,6 +34,7 @@ The owner has decided these, and README.md gives the limit that each sets:
 11. Once a processor's `switch` has been read, `--start-in` has no say in which context it's running,
     until a restart.
 12. Without `--start-in`, no processor's context is known before its first `switch`.
+13. A table that ends partway through a line never gives a name.
 
 For a return address, rules 1, 3 and 5 are about the byte before it.
 

@@ -127,11 +127,16 @@ reads `FILE` records, line records and an `INLINE`'s LINE and FILE. With it, the
 malformed, a `FILE` id repeats, a line record has no `FUNC` before it, or two tables for one build give
 different places.
 
+Every line has to end in a newline. If the last doesn't, the table is *cut short*, and stops the run
+as a malformed one does, whatever that line holds. A mistake on an earlier line is reported first.
+
 A link to a folder isn't searched when it's inside one that's given. Each link that's skipped gets a
 warning on standard error, and can be given with a `--symbols` of its own.
 
 ## Limits
 - The console has to be in the format above, and tables in Breakpad's.
+- A table that's cut between two lines looks whole. The functions that it lost get "not in a
+  function", and the inlined calls and places that it lost are omitted, with no warning.
 - A lost line leaves its processor without names until its next `switch`. A lost load, unload or reset
   does that to its context, on every processor, until its next `reset`. Nothing else is affected.
 - A guest doesn't see the hypervisor's modules. The hypervisor is a context like any other.

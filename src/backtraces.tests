@@ -14,6 +14,7 @@ const net_table = """
   180 20 60 0
   FUNC fc0 40 0 net_last
   fc0 40 90 0
+
   """
 
 // Runs the tool on these tables, and leaves the boot's lines out of what it printed.
@@ -143,6 +144,7 @@ test "a backtrace names each call, with its source file and line" with scenarios
     1030 8 12 2
     1038 28 33 1
     1060 120 90 0
+
     """
   lines = """
     [cpu0 #3 r1] rip=0xa0001034
@@ -178,6 +180,7 @@ test "an unknown place is omitted, with its parentheses if they'd be empty" with
     1170 20 99 0
     FUNC 1180 20 0 panic
     FILE 1 my headers/vmx.h
+
     """
   lines = """
     [cpu0 #3 r1] 0xa0001000 0xa0001008 0xa0001010
@@ -211,6 +214,7 @@ test "a line record or a call that's left out costs the innermost place" with sc
     1020 10 30 1
     1030 20 12 2
     1050 10 90 0
+
     """
   lines = """
     [cpu0 #3 r1] 0xa0001008 0xa0001010
@@ -242,6 +246,7 @@ test "a malformed line record stops the run only with --lines" with scenarios {
     FILE 0 net/poll.c
     FUNC 100 80 0 net_poll
     100 80 forty 0
+
     """
   lines = """
     [cpu0 #3 r1] [<0xc0000110>] lr=0xc0000180

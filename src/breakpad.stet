@@ -16,6 +16,7 @@ pub table Problem | message: Str {
   no_function     | "this line record has no FUNC before it"
   unknown_record  | "this isn't a Breakpad record"
   not_utf8        | "the line isn't UTF-8"
+  cut_short       | "the table is cut short: this line has no newline"
 }
 
 pub data BadTable { line_number: Int, problem: Problem }
@@ -328,9 +329,13 @@ pub fn parse(contents: [u8], reads_places: Bool = false) -> Parsed {
   // A table that ends partway through a line never gives a name.
   claim if succeeds { contents.last() == '\n' }
 
-  var draft: Draft? = none, line_number = 0
-  for bytes in contents.split('\n') {
+  var draft: Draft? = none, line_number = 0, rest = contents
+  while not rest.is_empty() {
+    invariant contents.is_empty() or contents.last() == (rest.last() else '\n')
+
     line_number += 1
+    (bytes, some(next)) = rest.cut('\n') else fail BadTable { line_number, problem: :cut_short }
+    rest = next
     if edit draft is some(started) {
       started.add_line(bytes) catch problem { fail BadTable { line_number, problem } }
     } else {

@@ -28,6 +28,7 @@ test "records that give no function's extent name nothing" {
     10 4 12 0
     PUBLIC 10 0 label
     STACK CFI INIT 10 4 .cfa: $rsp 8 +
+
     """
   expect name_at(records, each(0x10, 0x11)) is none
 }
@@ -256,9 +257,9 @@ fn line_at(records: Str, offset: u64) -> Int? {
 }
 
 test "a line record belongs to the last FUNC before it, even if that's left out" {
-  records = "FUNC 0 40 0 f\nFUNC {each("10 0", "10 8", "40 8")} 0 other\n10 8 5 0"
+  records = "FUNC 0 40 0 f\nFUNC {each("10 0", "10 8", "40 8")} 0 other\n10 8 5 0\n"
   expect line_at(records, 0x10) is none
-  expect line_at("FUNC 0 40 0 f\nPUBLIC 10 0 label\n10 8 5 0", 0x10) == 5
+  expect line_at("FUNC 0 40 0 f\nPUBLIC 10 0 label\n10 8 5 0\n", 0x10) == 5
 }
 
 test "each offset has the line record that a plain walk finds" (ranges: List<Range>) {
