@@ -286,3 +286,43 @@ test "a table that's cut short stops the run, with or without --lines" with scen
     stderr: "crashnames: syms/0.sym:{line_number}: the table is cut short: this line has no newline\n",
   }
 }
+
+const load_hv = "[cpu0 #1 r1 load hv 0xa0000000 0x8000 5eed01]\n"
+
+test "shared code is marked, after its inlined calls and places" with scenarios {
+  contents = """
+    MODULE Linux x86_64 5EED01 hv
+    FILE 0 nop.c
+    INLINE_ORIGIN 0 relax
+    FUNC m 1000 40 0 vmx_nop
+    INLINE 0 7 0 0 1020 10
+    1000 20 5 0
+    1020 10 2 0
+    FUNC 1040 20 0 m
+    1040 20 11 0
+
+    """
+  lines = """
+    [cpu0 #2 r1] pc=0xa0001004
+    [cpu0 #3 r1] pc=0xa0001024
+    [cpu0 #4 r1] pc=0xa0001040 lr=0xa0001040
+    [cpu0 #5 r1] lr=0xa0001000
+    """
+  named = """
+    [cpu0 #2 r1] pc=hv!vmx_nop+0x4 (at nop.c:5) (shared code)
+    [cpu0 #3 r1] pc=hv!vmx_nop+0x24 (relax at nop.c:2 inlined in vmx_nop at nop.c:7) (shared code)
+    [cpu0 #4 r1] pc=hv!m+0x0 (at nop.c:11) lr=hv!vmx_nop+0x40 (shared code)
+    [cpu0 #5 r1] lr=0xa0001000 (hv+0x1000: not in a function)
+    """
+  expect run_after(load_hv, [contents], "--start-in host --return-after lr= --lines", lines)
+    == CommandResult { stdout: named }
+}
+
+test "two tables stop the run if only one says that some code is shared" with scenarios {
+  contents = "MODULE Linux x86_64 5EED01 hv\nFUNC m 1000 180 0 vmx_nop\n"
+  tables = [contents.bytes, contents.replace("FUNC m", "FUNC").bytes]
+  expect run_after(load_hv, tables, "--start-in host", "[cpu0 #2 r1] 0xa0001034") == CommandResult {
+    exit_code: 2,
+    stderr: "crashnames: syms/1.sym: it differs from an earlier table for this build of hv\n",
+  }
+}
