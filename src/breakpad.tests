@@ -1,3 +1,7 @@
+import ./catalog { Conflict }
+import ./filter { Filter }
+import ./samples { catalog_of }
+
 const header = "MODULE Linux x86_64 AB12 net.ko\n"
 
 fn name_at(records: Str, offset: u64) -> Text? {
@@ -399,4 +403,56 @@ test "whatever an unfinished line holds, it's reported unless an earlier one is 
     == BadTable { line_number: 1, problem: :no_module }
   expect refusal(concat([header, "FUNC 0\n", unfinished]), reads_places)
     == BadTable { line_number: 2, problem: :bad_function }
+}
+
+data DrawnFunction { range: Range, has_m: Bool }
+
+// The names repeat, and some look like the mark.
+fn drawn_name(index: Size) -> Str { ["f", "m", "m f"][index % 3] }
+
+fn table_of(functions: [DrawnFunction]) -> Text {
+  var contents = Text(header)
+  for index, function in functions {
+    mark = if function.has_m { "m " } else { "" }
+    extent = "{function.range.start.hex(1)} {function.range.size.hex(1)}"
+    contents.add("FUNC {mark}{extent} 0 {drawn_name(index)}\n")
+  }
+
+  contents
+}
+
+test "a name is marked as shared just when the FUNC that gave it has an m" (
+  functions: List<DrawnFunction>,
+  reads_places: Bool,
+) {
+  ranges = functions.map(function => function.range)
+  var line = "[cpu0 #1 r1 load net.ko 0x0 0x18 ab12]", expected = copy line
+  for offset in u64(0)..24 {
+    index = owner(ranges, offset) else continue
+    line.add(" 0x{offset.hex(1)}")
+    expected.add(" net.ko!{drawn_name(index)}+0x{(offset - ranges[index].start).hex(1)}")
+    if functions[index].has_m { expected.add(" (shared code)") }
+  }
+
+  var filter = Filter.new(catalog_of([table_of(functions)], reads_places), start_context: "host")
+  var output = List<u8>()
+  filter.rewrite(line, edit output)
+  expect output.utf8() == expected
+}
+
+test "tables that disagree on whether a function is shared differ just when it's kept" (
+  functions: List<DrawnFunction>,
+) {
+  ranges = functions.map(function => function.range)
+  kept = List.filled_by(24, offset => owner(ranges, u64(offset)))
+  for index, function in functions.first_items(8) {
+    var changed = copy functions
+    changed[index].has_m = not function.has_m
+    (first, second) = (table_of(functions), table_of(changed))
+    if kept.has(index) {
+      expect catalog_of([first, second]) fails Conflict { .. }
+    } else {
+      expect catalog_of([first, second]).tables.size == 1
+    }
+  }
 }
