@@ -116,7 +116,7 @@ PARAMETERS are hex, other numbers are decimal, and addresses count from the modu
 
     MODULE Linux x86_64 BUILD NAME
     INLINE_ORIGIN ID NAME
-    FUNC START SIZE PARAMETERS NAME
+    FUNC [m] START SIZE PARAMETERS NAME
     INLINE DEPTH LINE FILE ORIGIN START SIZE [START SIZE]...
     FILE ID PATH
     START SIZE LINE FILE
@@ -126,6 +126,10 @@ one is kept, as with functions, and there's a warning. PATH is printed byte for 
 reads `FILE` records, line records and an `INLINE`'s LINE and FILE. With it, the run stops if any is
 malformed, a `FILE` id repeats, a line record has no `FUNC` before it, or two tables for one build give
 different places.
+
+A `FUNC`'s `m` says that several functions share its code, so another may have been the one called. A
+name from that record is marked, as in `hv!vmx_nop+0x34 (shared code)`, after any inlined calls and
+places. Two tables for one build differ if only one has `m` on a function that's kept.
 
 Every line has to end in a newline. If the last doesn't, the table is *cut short*, and stops the run
 as a malformed one does, whatever that line holds. A mistake on an earlier line is reported first.

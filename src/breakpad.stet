@@ -54,6 +54,7 @@ fn Fields.name(self) -> Str? {
 type DraftFunction {
   span: Span?,  // This is none if the function has no code.
   name: Text,
+  is_shared: Bool,
   inline_levels: List<List<Entry<Call>>> = [],
   source_lines: List<Entry<Place?>> = [],
 }
@@ -156,14 +157,15 @@ fn Draft.add_record(edit self, line: Str) {
 }
 
 fn Draft.add_function(edit self, edit fields: Fields) {
-  fields.rest = fields.rest.trim_prefix("m ")  // This marks code that several functions share.
+  is_shared = fields.rest.starts_with("m ")
+  if is_shared { _ = fields.word() }
   start = fields.hex() else fail Problem.bad_function
   size = fields.hex() else fail Problem.bad_function
   _parameter_size = fields.hex() else fail Problem.bad_function
   name = fields.name() else fail Problem.bad_function
   span = Span.sized(start, size)
   if size > 0 and span is none { fail Problem.bad_function }
-  @functions.push(DraftFunction { span, name })
+  @functions.push(DraftFunction { span, name, is_shared })
 }
 
 fn Draft.add_source_line(edit self, start: u64, edit fields: Fields) {
@@ -316,7 +318,13 @@ fn Draft.finish(take self) -> Parsed {
       places = known_places(span, source_lines, calls)
     }
 
-    value = Function { name: function.name, inline_levels: calls.levels, places }
+    value = Function {
+      name: function.name,
+      is_shared: function.is_shared,
+      inline_levels: calls.levels,
+      places,
+    }
+
     entries.push(Entry { span, value })
   }
 

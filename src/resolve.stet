@@ -138,7 +138,7 @@ pub fn Location.describe(self, original: [u8], edit output: List<u8>) {
     output
       == old output
         + "{@module.name}!{function.name}+0x{offset.hex(1)}"
-        + wording.source_note(function, @byte_offset)
+        + wording.notes(function, @byte_offset)
   }
 
   match @symbol {
@@ -149,6 +149,7 @@ pub fn Location.describe(self, original: [u8], edit output: List<u8>) {
     :named(function, offset) => {
       output.extend("{@module.name}!{function.name}+0x{offset.hex(1)}")
       write_source_note(function, @byte_offset, edit output)
+      if function.is_shared { output.extend(" (shared code)") }
     }
   }
 }

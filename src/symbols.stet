@@ -35,6 +35,7 @@ pub type Call = Frozen<CallDetails>
 
 pub data Function {
   name: Text,
+  is_shared: Bool,  // Other functions have this same code, so one of them may have been called.
   // First the calls that were inlined into this function, then those inlined into them, and so on.
   inline_levels: List<SpanMap<Call>>,
   // Each offset's place, in the innermost of the functions that `inlined_at` finds there.

@@ -53,6 +53,11 @@ pub spec fn source_note(function: Function, offset: Int) -> [u8] {
     + ")"
 }
 
+// All that follows a function's name and offset.
+pub spec fn notes(function: Function, offset: Int) -> [u8] {
+  source_note(function, offset) + if function.is_shared { " (shared code)" } else { "" }
+}
+
 // The byte that decides an address's name. It's -1 for a return address of 0, which nothing covers.
 pub spec fn byte_for(address: u64, is_return: Bool) -> Int {
   if is_return { Int(address) - 1 } else { Int(address) }
@@ -80,7 +85,7 @@ pub spec fn for_address(
   function =
     covering(symbols.functions.entries, byte_offset) else return unnamed + "not in a function)"
   offset: u64 = from_base - function.span.first
-  "{name}!{function.value.name}+0x{offset.hex(1)}".bytes + source_note(function.value, byte_offset)
+  "{name}!{function.value.name}+0x{offset.hex(1)}".bytes + notes(function.value, byte_offset)
 }
 
 // What a certain line's text becomes, from this position on. Only its addresses change.
@@ -147,7 +152,7 @@ pub proof fn printed_offset_adds_up(
   offset: u64 = from_base - function.span.first
   heading = "{module.value.name}!{function.value.name}+0x".bytes
   digits = offset.hex(1).bytes
-  note = source_note(function.value, byte_for(address, is_return) - module.span.first)
+  note = notes(function.value, byte_for(address, is_return) - module.span.first)
 
   // The digits run to the end of the text, or to the space that starts the note.
   prove for_address(catalog, modules.entries, address, is_return, original)
