@@ -149,3 +149,12 @@ test "the return addresses are those that a plain search finds" (
   expect return_starts(text_of(pieces), markers.map(marker => text_of(marker).into_bytes()))
     == expected
 }
+
+test "what only resembles a short color code isn't one" {
+  char = Char(u8(each(0..128)))
+  expect (returns("lr=\u{1b}{char}B0x1", ["lr="]) == [1]) == (char is '(' | ')' | '[')
+  expect (returns("lr=\u{1b}{each("(", ")")}{char}0x1", ["lr="]) == [1])
+    == (char is '0'..='9' | 'A'..='Z' | 'a'..='z')
+  expect (returns("lr={char}(B0x1", ["lr="]) == [1]) == (char == '\u{1b}')
+  expect (returns("lr={char}0x1", ["lr="]) == [1]) == (char is '\u{e}' | '\u{f}' | ' ' | '\t' | ',')
+}

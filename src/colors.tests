@@ -1,4 +1,5 @@
 // These tests run the filter on lines with color codes in them.
+import ./addresses { Address }
 import ./filter { Filter }
 import ./samples { catalog_of }
 
@@ -28,4 +29,50 @@ test "xterm's and tmux's color resets hide no address or return address" {
     [cpu0 #5 r1] \u{1b})0lr=hv!panic+0x60 (at panic.c:17)\u{e}hv!bad_exit+0x40 (at exit.c:61)
     [cpu0 #6 r1] pc=(B0xa0001210
     """
+}
+
+type Parameter = u8 where '0' <= it <= '?'
+type Final = u8 where '@' <= it <= '~'
+type CharsetName = u8 where it is '0'..='9' | 'A'..='Z' | 'a'..='z'
+
+// Every whole color code.
+type Code =
+  | sequence(List<Parameter>, Final)
+  | first_charset(CharsetName)
+  | second_charset(CharsetName)
+  | shift_out
+  | shift_in
+
+fn Code.spelled(self) -> Text {
+  match self {
+    :sequence(parameters, final) => {
+      concat(["\u{1b}[", parameters.map(byte => u8(byte)), [u8(final)]]).utf8_lossy()
+    }
+    :first_charset(name) => "\u{1b}({Char(name)}"
+    :second_charset(name) => "\u{1b}){Char(name)}"
+    :shift_out => "\u{e}"
+    :shift_in => "\u{f}"
+  }
+}
+
+// A square bracket counts in the test for a damaged stamp, even as a code's last byte.
+fn Code.ends_in_bracket(self) -> Bool { @spelled().bytes.last() is some('[' | ']') }
+
+fn spelled(codes: [Code]) -> Text { codes.map(code => code.spelled()).join("") }
+
+test "whole codes hide no address, nor that it's a return address" (
+  before: List<Code>,
+  after: List<Code>,
+) {
+  prefix = "{spelled(before)}lr={spelled(after)}"
+  text = prefix + each("0xffffffff81000010", "ffffffff81000010")
+  expect addresses.find(text, 0)
+    == Address { value: 0xffff_ffff_8100_0010, start: prefix.size, end: text.size }
+  expect addresses.return_starts(text, [copy "lr=".bytes]).has(prefix.size)
+}
+
+test "whole codes change no name" (drawn: List<Code>) {
+  codes = spelled(drawn.filter(code => not code.ends_in_bracket()))
+  expect rewritten("[cpu0 #2 r1] pc={codes}0xa0001300 {codes}lr={codes}0x0,{codes}0xa0001340")
+    == "[cpu0 #2 r1] pc={codes}hv!bad_exit+0x0 {codes}lr={codes}0x0,{codes}hv!bad_exit+0x40"
 }
