@@ -66,8 +66,8 @@ For a return address, rules 1, 3 and 5 are about the byte before it.
 - A return address is only moved back into its call if `--return-after` marks it. One that stays as
   it is, such as `0x0`, still makes the next address a return address.
 - A color code between two return addresses counts as a space.
-- A word is ASCII letters, digits and `_`, and a color code is any terminal code that starts with
-  ESC `[`. A TEXT can't start or end inside either. It may hold any bytes, and start with a dash.
+- A word is ASCII letters, digits and `_`. A TEXT can't start or end inside a word or a color code.
+  It may hold any bytes, and start with a dash.
 - Names of modules and contexts are one word with no brackets, and their case matters. A build id is
   hex, in either case, and has to match in full.
 - `PUBLIC` symbols have no size, so they give no names.

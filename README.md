@@ -90,6 +90,11 @@ An address is a word after the stamp that's `0x` or `0X` and hex digits, or exac
 One that's in none of the context's modules is left as it is, and a line with no whole stamp, or with
 two, passes through unchanged and counts as lost.
 
+A *color code* is any of these terminal codes. It passes through, and is never part of a word.
+- ESC `[`, any parameters (`0` to `?`) and a last byte (`@` to `~`).
+- ESC, then `(` or `)`, then one ASCII letter or digit.
+- The byte 0x0e or 0x0f.
+
 **Lost lines** show as a jump in a counter.
 - If a processor's line number jumps, its context is unknown until its next `switch`.
 - If a context's revision jumps, its modules are unknown until its next `reset`. To announce a

@@ -1,4 +1,5 @@
 // Finds the addresses in the text of a console line, and tells which are return addresses.
+import ./colors
 
 pub data Address { value: u64, start: Int, end: Int }
 
@@ -6,8 +7,6 @@ pub data Address { value: u64, start: Int, end: Int }
 pub type Marker = List<u8>
 
 const word_bytes = ascii_set_where(byte => byte is '0'..='9' | 'a'..='z' | 'A'..='Z' | '_')
-const code_parameters = ascii_set("0123456789:;<=>?")
-const code_start = "\u{1b}["
 const separators = ascii_set(" \t,")
 
 spec fn is_hex_for(digits: [u8], value: Int) -> Bool {
@@ -28,14 +27,6 @@ fn parse(word: [u8]) -> u64? {
   if word.size == 16 { word.parse_digits_u64(16) } else { none }
 }
 
-// The last byte of a terminal code, such as a color's m, isn't part of the word after it.
-fn end_of_code(text: [u8], start: Size) -> Int {
-  require start + code_start.size <= text.size
-
-  end = text.skip(start + code_start.size, code_parameters)
-  if text.get(end) is some('@'..='~') { end + 1 } else { end }
-}
-
 // Returns the first word at or after `from` that's an address.
 pub fn find(text: [u8], from: Int) -> Address? {
   require 0 <= from <= text.size
@@ -52,8 +43,8 @@ pub fn find(text: [u8], from: Int) -> Address? {
       start = at
       at = text.skip(start, word_bytes)
       if parse(text[start..at]) is some(value) { return Address { value, start, end: at } }
-    } else if text[at..].starts_with(code_start) {
-      at = end_of_code(text, at)
+    } else if colors.end_of_code(text, at) is some(end) {
+      at = end  // A code's last byte, such as a color's m, isn't part of the word after it.
     } else {
       at += 1
     }
@@ -82,8 +73,8 @@ pub fn return_starts(text: [u8], markers: [Marker]) -> Set<Int> {
       at = text.skip(start, word_bytes)
       if not is_marked[start] or parse(text[start..at]) is none { continue }
       starts.add(start)
-    } else if text[start..].starts_with(code_start) {
-      at = end_of_code(text, start)
+    } else if colors.end_of_code(text, start) is some(end) {
+      at = end
     } else {
       at += 1
       if not separators.has(text[start]) { continue }
