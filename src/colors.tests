@@ -31,6 +31,21 @@ test "xterm's and tmux's color resets hide no address or return address" {
     """
 }
 
+test "a code may have a space or punctuation before its last byte, if it has one" {
+  lines = """
+    [cpu0 #2 r1] pc=\u{1b}[!p0xa0001210
+    [cpu0 #3 r1] lr=\u{1b}[2 q 0xa0001340
+    [cpu0 #4 r1] lr=\u{1b}[2 0xa0001340
+    [cpu0 #5 r1] lr=\u{1b}[2!0xa0001340
+    """
+  expect rewritten(lines) == """
+    [cpu0 #2 r1] pc=\u{1b}[!phv!panic+0x10
+    [cpu0 #3 r1] lr=\u{1b}[2 q hv!bad_exit+0x40
+    [cpu0 #4 r1] lr=\u{1b}[2 hv!bad_exit+0x40
+    [cpu0 #5 r1] lr=\u{1b}[2!0xa0001340 (hv+0x1340: not in a function)
+    """
+}
+
 type Parameter = u8 where '0' <= it <= '?'
 type Final = u8 where '@' <= it <= '~'
 type CharsetName = u8 where it is '0'..='9' | 'A'..='Z' | 'a'..='z'
