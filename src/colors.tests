@@ -47,22 +47,26 @@ test "a code may have a space or punctuation before its last byte, if it has one
 }
 
 type Parameter = u8 where '0' <= it <= '?'
+type Intermediate = u8 where ' ' <= it <= '/'
 type Final = u8 where '@' <= it <= '~'
 type CharsetName = u8 where it is '0'..='9' | 'A'..='Z' | 'a'..='z'
 
 // Every whole color code.
 type Code =
-  | sequence(List<Parameter>, Final)
+  | sequence(List<Parameter>, List<Intermediate>, Final)
   | first_charset(CharsetName)
   | second_charset(CharsetName)
   | shift_out
   | shift_in
 
+// A sequence without its last byte.
+fn unfinished(parameters: [Parameter], middle: [Intermediate]) -> Text {
+  concat(["\u{1b}[", parameters.map(byte => u8(byte)), middle.map(byte => u8(byte))]).utf8_lossy()
+}
+
 fn Code.spelled(self) -> Text {
   match self {
-    :sequence(parameters, final) => {
-      concat(["\u{1b}[", parameters.map(byte => u8(byte)), [u8(final)]]).utf8_lossy()
-    }
+    :sequence(parameters, middle, final) => "{unfinished(parameters, middle)}{Char(final)}"
     :first_charset(name) => "\u{1b}({Char(name)}"
     :second_charset(name) => "\u{1b}){Char(name)}"
     :shift_out => "\u{e}"
@@ -90,4 +94,12 @@ test "whole codes change no name" (drawn: List<Code>) {
   codes = spelled(drawn.filter(code => not code.ends_in_bracket()))
   expect rewritten("[cpu0 #2 r1] pc={codes}0xa0001300 {codes}lr={codes}0x0,{codes}0xa0001340")
     == "[cpu0 #2 r1] pc={codes}hv!bad_exit+0x0 {codes}lr={codes}0x0,{codes}hv!bad_exit+0x40"
+}
+
+test "a code with no last byte ends after its parameters" (
+  parameters: List<Parameter>,
+  middle: List<Intermediate>,
+) {
+  text = unfinished(parameters, middle) + each("", " ", "/?m", " 0x1", "\tm", "\u{7f}m", "é")
+  expect end_of_code(text, 0) == unfinished(parameters, []).size
 }
