@@ -91,7 +91,8 @@ One that's in none of the context's modules is left as it is, and a line with no
 two, passes through unchanged and counts as lost.
 
 A *color code* is any of these terminal codes. It passes through, and is never part of a word.
-- ESC `[`, any parameters (`0` to `?`) and a last byte (`@` to `~`).
+- ESC `[`, any parameters (`0` to `?`), any bytes from space to `/`, and a last byte (`@` to `~`). If
+  there's no last byte, the code ends after its parameters.
 - ESC, then `(` or `)`, then one ASCII letter or digit.
 - The byte 0x0e or 0x0f.
 

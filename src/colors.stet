@@ -4,13 +4,15 @@ const escape: u8 = 0x1b
 const shift_out: u8 = 0x0e
 const shift_in: u8 = 0x0f
 const parameter_bytes = ascii_set("0123456789:;<=>?")
+const intermediate_bytes = ascii_set_where(byte => byte is ' '..='/')
 
 // Returns the end of a code that starts with ESC `[`, given the position after those.
 fn end_of_sequence(text: [u8], from: Size) -> Int {
   require from <= text.size
 
-  end = text.skip(from, parameter_bytes)
-  if text.get(end) is some('@'..='~') { end + 1 } else { end }
+  parameters_end = text.skip(from, parameter_bytes)
+  last = text.skip(parameters_end, intermediate_bytes)
+  if text.get(last) is some('@'..='~') { last + 1 } else { parameters_end }
 }
 
 // Returns none if no color code starts there.
