@@ -1,6 +1,7 @@
 // These tests run the filter on lines with color codes in them.
 import ./addresses { Address }
 import ./filter { Filter }
+import ./joins { joined_note }
 import ./samples { catalog_of }
 
 const hv_table: [u8] = embed "../demo/symbols/hv.sym"
@@ -44,6 +45,26 @@ test "a code may have a space or punctuation before its last byte, if it has one
     [cpu0 #4 r1] lr=\u{1b}[2 hv!bad_exit+0x40
     [cpu0 #5 r1] lr=\u{1b}[2!0xa0001340 (hv+0x1340: not in a function)
     """
+}
+
+test "color inside an interval isn't taken for damage" {
+  lines = """
+    [cpu0 #2 r1] pc 0xa0001210 not in (0x1000, \u{1b}[1m0x2000\u{1b}[0m]
+    \u{1b}[2m[cpu0 #3 r1]\u{1b}[0m pc 0xa0001210 not in (\u{1b}[1m0x1000, 0x2000\u{1b}(B\u{1b}[m]
+    [cpu0 #4 r1] 0xa0001210
+    """
+  expect rewritten(lines) == lines.replace("0xa0001210", "hv!panic+0x10")
+}
+
+test "color makes no interval, and hides no damage in one" {
+  lines = """
+    [cpu0 #2 r1] \u{1b}[m\u{1b}(B 0x10, 0xa0001210]
+    [cpu0 #3 r1] pc 0xa0001210 not in (lo[0], hi[0]]
+    [cpu0 #4 r1] range (1, \u{1b}[1mpu1 #3 r1] at 0xa0001210
+
+    """
+  expect rewritten(lines + "[cpu0 #5 r1] 0xa0001210")
+    == lines.replace("\n", "{joined_note}\n") + "[cpu0 #5 r1] hv!panic+0x10"
 }
 
 type Parameter = u8 where '0' <= it <= '?'
