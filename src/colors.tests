@@ -3,6 +3,7 @@ import ./addresses { Address }
 import ./filter { Filter }
 import ./joins { joined_note }
 import ./samples { catalog_of }
+import ./stamps
 
 const hv_table: [u8] = embed "../demo/symbols/hv.sym"
 const load_hv = "[cpu0 #1 r1 load hv 0xa0000000 0x8000 5eed01]\n"
@@ -123,4 +124,30 @@ test "a code with no last byte ends after its parameters" (
 ) {
   text = unfinished(parameters, middle) + each("", " ", "/?m", " 0x1", "\tm", "\u{7f}m", "é")
   expect end_of_code(text, 0) == unfinished(parameters, []).size
+}
+
+fn looks_joined(text: Str) -> Bool? { stamps.find("[cpu0 #2 r1] 0x1 {text}")?.looks_joined }
+
+// Every text of this many parentheses, commas and square brackets.
+fn punctuation(size: Int) -> List<Text> {
+  if size == 0 { return [""] }
+  punctuation(size - 1).flat_map(start => "(),[]".char_list().map(mark => "{start}{mark}"))
+}
+
+test "wherever a code is, a ] ends an interval just when it does without it" (code: Code) {
+  // The rest of the test for a damaged stamp still sees a code's brackets and labels.
+  inserted = code.spelled()
+  if code.ends_in_bracket() or (inserted.has('#') and inserted.has('r')) { return }
+
+  for plain in punctuation(4) + ["(1, 2] (3, 4]", "(1, 2] 3]", "[(1, 2] 3]", "(a[0], b[0]]"] {
+    expected = looks_joined(plain)
+    expect looks_joined(plain.char_list().map(char => "{inserted}{char}").join("")) == expected
+    for at in 0..plain.size {
+      expect looks_joined(plain[..at] + inserted + plain[at..]) == expected
+    }
+  }
+}
+
+test "a ] that's a code's last byte ends no interval, since it may be the end of a lost stamp" {
+  expect looks_joined("{each("", "(1, 2", "[(1, 2]")}\u{1b}[{each("", "31", "2 ")}]0x2") == true
 }
