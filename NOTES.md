@@ -58,8 +58,11 @@ For a return address, rules 1, 3 and 5 are about the byte before it.
   that order, or a `]` with no `[` that ends a revision or an announcement. After the stamp of a
   line that has an address, any `]` with no `[` is one, unless it ends an interval such as `(1, 2]`.
   That needs no address if the stamp's own `]` has a space before it and none after, as in `r1 ]witch`.
-  A label has no letter next to it, brackets nest, and a color code opens none. So `[cpu1]`,
-  `[cpufreq]`, `[r1, #4]` and `vmcs[cpu_map[i]]` are ordinary text.
+  A label has no letter next to it, brackets nest, and the `[` after an ESC opens none, unless it's a
+  `[cpu`. So `[cpu1]`, `[cpufreq]`, `[r1, #4]` and `vmcs[cpu_map[i]]` are ordinary text.
+- An interval is a `(`, then text with a comma and no parenthesis or square bracket, and then its `]`.
+  That's judged as if the color codes weren't there. The rest of the test for a damaged stamp sees
+  their bytes as text.
 - A last line with no newline is read as it stands, even if it was cut in the middle of an address.
 - Text before the stamp, such as a logger's time, is allowed and is left alone.
 - An uncertain line is only marked if it has an address or an announcement.

@@ -3,6 +3,7 @@
 // An announcement goes inside the brackets, so one that was cut short is never taken for a whole
 // one. A line whose stamp is damaged has no stamp, and the counters then show it as lost.
 import ./addresses
+import ./colors
 import ./spans { Span }
 import ./symbols { Build, Module }
 
@@ -115,10 +116,23 @@ fn ends_like_announcement(piece: [u8]) -> Bool {
 
 fn starts_like_stamp(piece: [u8]) -> Bool { not piece.is_empty() and has_label_at(piece, "cpu", 0) }
 
-// It's all of an interval such as `(0x1000, 0x2000]`, but for the `]`.
-fn ends_like_interval(piece: [u8]) -> Bool {
-  (_, some(bounds)) = piece.cut_last('(') else return false
-  bounds.has(',') and not bounds.has(')')
+// Says whether the text's last byte, a `]`, would end an interval such as `(0x1000, 0x2000]` if the
+// color codes weren't there.
+fn ends_like_interval(text: [u8]) -> Bool {
+  var is_open = false, has_comma = false, at = 0
+  while at < text.size - 1 {
+    match text[at] {
+      '(' => (is_open, has_comma) = (true, false)
+      ',' => has_comma = true
+      ')' | '[' | ']' => is_open = false
+      else => {}
+    }
+
+    at = colors.end_of_code(text, at) else (at + 1)
+  }
+
+  ends_code = at == text.size
+  is_open and has_comma and not ends_code
 }
 
 // What may be left of another stamp. Ordinary text has none of these.
@@ -134,6 +148,7 @@ const escape: u8 = 0x1b
 // piece runs from one bracket to the next.
 fn judge_brackets(text: [u8]) -> Damage {
   var unclosed = List<[u8]>()  // The piece after each `[` that's still open.
+  var interval_from = 0        // This is just past the last `]` that closed nothing.
   var start = 0, damage = Damage {}
   while start < text.size {
     end = start + text[start..].find_in_or_end(brackets)
@@ -147,7 +162,8 @@ fn judge_brackets(text: [u8]) -> Damage {
       } else {
         if ends_like_revision(piece) { damage.has_remnant = true }
         if ends_like_announcement(piece) { damage.has_announcement_end = true }
-        if not ends_like_interval(piece) { damage.has_stray = true }
+        if not ends_like_interval(text[interval_from..end + 1]) { damage.has_stray = true }
+        interval_from = end + 1
       }
     }
 

@@ -66,6 +66,9 @@ check("a line of ordinary brackets", unchanged(BOOT + ["[cpu1] x] [" * 1_000_000
 odd_line = stamp + f" [cpu=1 r8=0] {BASE + 0x11:#x}] [cpu" * 1_000_000
 joined = (odd_line, odd_line + " [uncertain: two lines may have run together]")
 check("a stamp and millions of odd brackets", unchanged(BOOT) + [joined])
+intervals = " (0x1, \x1b[1m0x2\x1b(B\x1b[m]" * 1_000_000 + "\x1b[" + " " * 1_000_000
+long_line = (f"{stamp}{intervals}{BASE + 0x11:#x}", stamp + intervals + named(0))
+check("a million colored intervals and a long unfinished code", unchanged(BOOT) + [long_line])
 
 loads = [f"[cpu0 #{n + 1} r{n} load m{n} {BASE - n * 0x1000:#x} 0x1000 bb]" for n in range(2, 20_000)]
 check("20,000 modules, each below the last", unchanged(BOOT + loads))
