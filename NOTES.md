@@ -1,10 +1,10 @@
 # Notes
 
 ## Open questions about the spec
-- **Is a processor in `--start-in`'s context if some of its lines were lost?** The ticket says "until
-  its first `switch`", but a lost line may have been that switch, and rule 4 comes first. So the option
-  only counts for a processor whose first line to arrive is `#1`, and until its line number jumps.
-  One that's first heard at any other number, even `#0`, is unknown until its next `switch`.
+- **Is a `]` that's a color code's last byte a sign of damage?** ESC `[9;0]` is a whole code, which by
+  rule 15 hides no address. But it's also what's left when a color is cut off by the end of another
+  line's stamp, and rule 8 comes first. So that `]` counts as any other that ends no interval: the
+  address is found, but stays as it is, and its line is treated as two that may have run together.
 
 The owner has decided these, and README.md gives the limit that each sets:
 - The console's format and Breakpad's tables are right as they are, and so is what a lost line affects.
@@ -13,6 +13,8 @@ The owner has decided these, and README.md gives the limit that each sets:
 - The hypervisor has to print its lines in the order that it stamps them.
 - Ordinary text can look like a damaged stamp, and README.md says what happens then.
 - The test for a damaged stamp is right as it stands, so `[cpu0 #3 r1 switch vm1]2]` is believed.
+- `--start-in` only counts for a processor whose first line to arrive is `#1`, and until its line
+  number jumps. One that's first heard at any other number, even `#0`, is unknown until it switches.
 
 ## Rules that must always hold
 1. An address is only named from a module that's loaded in its own context at that moment.
@@ -24,13 +26,14 @@ The owner has decided these, and README.md gives the limit that each sets:
    the exception (see README.md's limits).
 5. An address in a known function of a certain context always gets its name and its inlined callers,
    unless rule 8 forbids it.
-6. No console output is lost or reordered. Only addresses are replaced, and notes added.
+6. No console output is lost or reordered, apart from what a signal cuts off. Only addresses are
+   replaced, and notes added.
 7. The text around a whole stamp never changes what any other line gets, apart from a second whole
    stamp and README.md's three cases of a stamp that may have been split.
 8. No address is named on a line that looks like two run together.
 9. A place is only printed beside the function that it belongs to, from the table that gave the name.
 10. With neither `--return-after` nor `--lines`, no answer or warning depends on what they read, and
-    they cost no time.
+    they cost no time. The exception is that a line record always has to be UTF-8, with a valid START.
 11. Once a processor's `switch` has been read, `--start-in` has no say in which context it's running,
     until a restart.
 12. Without `--start-in`, no processor's context is known before its first `switch`.
@@ -95,7 +98,10 @@ For a return address, rules 1, 3 and 5 are about the byte before it.
 - A table that's malformed, two different tables for one build of a module, or a folder with no
   tables stops the run before it prints anything.
 - In a folder of tables, a link whose name ends in `.sym` is read as a table. It stops the run if
-  it's broken, or leads to a folder or out of its own. Any other link is warned of, whatever it leads
-  to, and even if it's also given with `--symbols`.
-- Only the records of a table that are used have to be UTF-8, and a PATH never has to be.
+  it's broken, or leads to a folder or out of its own. For one that leads out, the message is "access
+  is denied", with advice about package.stet, but the remedy is to give the link itself with
+  `--symbols` in place of its folder. Any other link is warned of, whatever it leads to, and even if
+  it's also given with `--symbols`.
+- A table has to be UTF-8, apart from its `FILE`, `PUBLIC` and `STACK` records, and any `INFO` but
+  `CODE_ID`.
 - If no line had a stamp, there's a warning at the end.

@@ -17,9 +17,17 @@ The first example prints these lines, among others:
     [cpu1 #10 r5] fault at 0xc0000110 (disk.ko+0x110: symbols are for another build)
     [cpu0 #7 r1] rip=hv!handle_exit+0x34 (vmread inlined in decode_exit inlined in handle_exit)
 
-Each line is printed as soon as it ends, so it can follow a live console. An unfinished last line is
-printed when the input ends or fails, or at Ctrl-C, SIGTERM or SIGHUP. It exits with 2 for a wrong
-option or input that can't be read, and with 3 if its output can't be written.
+It exits with 2 for a wrong option or input that can't be read, and with 3 if its output can't be
+written.
+
+Each line is printed as soon as it ends. **A live console needs a pipe, or a device in raw mode**
+(`stty raw -echo`). A file is only read as far as it went when it was opened, so pipe one that's
+growing through `tail -n +1 -f`. A terminal device in its default mode echoes the console back to the
+hypervisor, and holds back an unfinished line.
+
+An unfinished last line is printed when the input ends or fails, or at Ctrl-C, SIGTERM or SIGHUP.
+**A signal can lose the last lines:** input that hasn't been read yet, and output that the reader
+doesn't take within a second. Either can end partway through a line.
 
 ## Backtraces
 Two options, alone or together, make a backtrace name each call, with its source file and line.
@@ -145,26 +153,39 @@ warning on standard error, and can be given with a `--symbols` of its own.
 
 ## Limits
 - The console has to be in the format above, and tables in Breakpad's.
+- **Only the hypervisor may print stamps.** One that a guest or a nested hypervisor prints on a line of
+  its own is believed, even after a prefix such as `guest:`, and can give wrong names with no warning.
+- **Code that only has a `PUBLIC` symbol,** such as an assembly stub, gets "not in a function", even at
+  its first byte. A table with no `FUNC` gets no warning, and differs from the full one for its build.
 - A table that's cut between two lines looks whole. The functions that it lost get "not in a
   function", and the inlined calls and places that it lost are omitted, with no warning.
 - A lost line leaves its processor without names until its next `switch`. A lost load, unload or reset
-  does that to its context, on every processor, until its next `reset`. Nothing else is affected.
+  does that to its context, on every processor, until its next `reset`. Nothing else is affected. A
+  processor that never switches, as in a crash during boot, can't recover.
 - A guest doesn't see the hypervisor's modules. The hypervisor is a context like any other.
 - Stamps have no boot number, so a restart only shows when a line number repeats or goes back. If the
   first lines after it are lost, names can come from the last boot's modules. **Name contexts by
-  boot,** as in `web@2`, to prevent that after every `switch`. That doesn't protect the context that
-  `--start-in` gives, which has one name for every boot.
-- `--start-in` is believed. If a processor really starts in another context, names can be wrong.
+  boot,** as in `web@2`, to prevent that on each processor once a `switch` of its new boot has arrived.
+  That doesn't protect the context that `--start-in` gives, which has one name for every boot.
+- When a restart shows, every context loses its names, and nothing says why. A line number that lost a
+  digit, or a line that's printed again, does that too. The new boot's earlier lines are also
+  forgotten, which costs names if a processor that the last boot never heard from prints first.
+- `--start-in` is believed. If a processor really starts in another context, names can be wrong. If
+  CONTEXT is forgotten, as in `--start-in --lines`, the next option is taken for it.
+- Data that falls in a module is named, and so is the start of an address that the input's end or a
+  signal cut off. That's likeliest if a module has a low base.
 - Lines have no checksum, so damage that leaves a line looking whole can give a wrong name. That may
   be a changed digit in a load's base, or a `]` inside a context's name on a line with no address, as in
   `switch vm1]2]`. Two lines that ran together look like one if the second stamp is gone, or only
-  `[cp` is left, or its last bytes close a bracket in the first line's text. And a stamp that was split
-  is believed if it fits none of the three cases above.
+  `[cp` is left, or its last bytes close a bracket or an interval in the first line's text, or what's
+  left passes NOTES.md's test in any other way, as `[cpufault at 0x10` and `[cpu1<00000000c0000110>]`
+  do. And a stamp that was split is believed if it fits none of the three cases above.
 - The hypervisor has to print its lines in the order that it stamps them. A line that arrives after a
   later load leaves its context uncertain until a `reset`, and one that arrives after a later line of
   its own processor is taken for a restart.
 - Ordinary text can look like a damaged stamp. That costs its own line's names, and in the three
-  cases above, its processor's names until the next `switch`.
+  cases above, its processor's names until the next `switch`. An interval such as `(1, 2]` is safe,
+  with or without color, but not one with square brackets inside, such as `(lo[0], hi[0]]`.
 
 ## What's proved, and what's tested
 The proofs cover how each line is rewritten once it's been read. Reading the options, the tables and
