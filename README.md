@@ -188,8 +188,9 @@ warning on standard error, and can be given with a `--symbols` of its own.
   with or without color, but not one with square brackets inside, such as `(lo[0], hi[0]]`.
 
 ## What's proved, and what's tested
-The proofs cover how each line is rewritten once it's been read. Reading the options, the tables and
-the line's stamp, finding its addresses and telling which are return addresses are only tested.
+The proofs cover how each line is rewritten once it's been read. Reading the options, the tables'
+records and the line's stamp, finding its addresses and telling which are return addresses are only
+tested.
 
 Below, a *restart* is one that shows, because a processor's line number repeats or goes back. An
 address's *byte* is the one before it for a return address, and otherwise its own. These are proved:
@@ -220,10 +221,13 @@ address's *byte* is the one before it for a return address, and otherwise its ow
 - Beside each caller is the place that the parsed table has for the call that it made, and beside the
   innermost function the one that it has for the byte. That's the table that gave the name. A place
   that it lacks is omitted, and the others are printed.
+- A name is marked as shared code, after its other notes, just when the parsed table says so of the
+  function that gave it.
 - Without `--return-after`, no address is taken for a return address.
 - Only a line's addresses change, apart from an `[uncertain: …]` note. A line with no stamp is
   unchanged.
 - Two build ids match just when they have all the same digits, in either case.
+- The parser refuses every table that doesn't end in a newline.
 - A parsed table is filed under each id of its build, or refused if it differs from one that's there.
 - No index or sum in this program's own code can fail, apart from the count that's mentioned below.
 
@@ -234,6 +238,11 @@ Only tested:
 - Reading the options and passing them on, and refusing a `--start-in` that no `switch` could name.
 - That every address in a line is found, and that each is a whole word.
 - Telling which addresses follow a TEXT, which is compared with a plain search on generated lines.
+- That a whole color code hides no address or return address, and changes no interval. Generated codes
+  of every kind are tried, apart from some that the rest of the test for a damaged stamp would notice.
+- That a table that's cut short stops the run, with the right line's number, and that a whole one
+  doesn't. One is cut at each of its bytes.
+- Reading a `FUNC`'s `m`, and comparing tables by it, on generated functions that overlap.
 - Reading places, and only with `--lines`. On generated trees of calls, no place is beside another
   function, and the innermost one is known just when the rules say so. Tables that only split their
   line records differently are taken for the same.
