@@ -184,8 +184,8 @@ warning on standard error, and can be given with a `--symbols` of its own.
   later load leaves its context uncertain until a `reset`, and one that arrives after a later line of
   its own processor is taken for a restart.
 - Ordinary text can look like a damaged stamp. That costs its own line's names, and in the three
-  cases above, its processor's names until the next `switch`. An interval such as `(1, 2]` is safe,
-  with or without color, but not one with square brackets inside, such as `(lo[0], hi[0]]`.
+  cases above, its processor's names until the next `switch`. An interval such as `(1, 2]` may be
+  colored, but one with square brackets inside, such as `(lo[0], hi[0]]`, looks damaged.
 
 ## What's proved, and what's tested
 The proofs cover how each line is rewritten once it's been read. Reading the options, the tables'

@@ -143,11 +143,17 @@ test "wherever a code is, a ] ends an interval just when it does without it" (co
     expected = looks_joined(plain)
     expect looks_joined(plain.char_list().map(char => "{inserted}{char}").join("")) == expected
     for at in 0..plain.size {
-      expect looks_joined(plain[..at] + inserted + plain[at..]) == expected
+      ends_revision = inserted.ends_with("r") and plain[at..].bytes is ['0'..='9', ']', ..]
+      expect looks_joined(plain[..at] + inserted + plain[at..])
+        == if ends_revision { true } else { expected }
     }
   }
 }
 
 test "a ] that's a code's last byte ends no interval, since it may be the end of a lost stamp" {
   expect looks_joined("{each("", "(1, 2", "[(1, 2]")}\u{1b}[{each("", "31", "2 ")}]0x2") == true
+}
+
+test "a revision in an interval is damage, even if its r could be a code's last byte" {
+  expect looks_joined("(1, \u{1b}{each(")", "[1")}r2]") == true
 }
