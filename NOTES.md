@@ -39,7 +39,8 @@ The owner has decided these, and README.md gives the limit that each sets:
 12. Without `--start-in`, no processor's context is known before its first `switch`.
 13. A table that ends partway through a line never gives a name.
 14. A name is marked as shared code just when its `FUNC` record says so.
-15. A whole color code just before an address never hides it, or hides that it's a return address.
+15. A whole color code just before an address never hides it, or hides that it's a return address,
+    though rule 8 may still forbid its name.
 
 For a return address, rules 1, 3 and 5 are about the byte before it.
 
