@@ -1,21 +1,5 @@
 # Notes
 
-## Open questions about the spec
-- **Is a `]` that's a color code's last byte a sign of damage?** ESC `[9;0]` is a whole code, which by
-  rule 15 hides no address. But it's also what's left when a color is cut off by the end of another
-  line's stamp, and rule 8 comes first. So that `]` counts as any other that ends no interval: the
-  address is found, but stays as it is, and its line is treated as two that may have run together.
-
-The owner has decided these, and README.md gives the limit that each sets:
-- The console's format and Breakpad's tables are right as they are, and so is what a lost line affects.
-- A guest doesn't see the hypervisor's modules.
-- Stamps get no boot number, and lines get no checksum. Users are told to name contexts by boot.
-- The hypervisor has to print its lines in the order that it stamps them.
-- Ordinary text can look like a damaged stamp, and README.md says what happens then.
-- The test for a damaged stamp is right as it stands, so `[cpu0 #3 r1 switch vm1]2]` is believed.
-- `--start-in` only counts for a processor whose first line to arrive is `#1`, and until its line
-  number jumps. One that's first heard at any other number, even `#0`, is unknown until it switches.
-
 ## Rules that must always hold
 1. An address is only named from a module that's loaded in its own context at that moment.
 2. The module's base, the function's start and the printed offset add up to the address that the

@@ -186,6 +186,10 @@ warning on standard error, and can be given with a `--symbols` of its own.
 - Ordinary text can look like a damaged stamp. That costs its own line's names, and in the three
   cases above, its processor's names until the next `switch`. An interval such as `(1, 2]` may be
   colored, but one with square brackets inside, such as `(lo[0], hi[0]]`, looks damaged.
+- A `]` that's a color code's last byte, as in ESC `[9;0]`, may be the end of a lost stamp, so it looks
+  damaged too.
+- What looks like an unfinished color code can take an address's first byte, as in ESC `(0x10`. The
+  address is then not found, and stays as it is with no note.
 
 ## What's proved, and what's tested
 The proofs cover how each line is rewritten once it's been read. Reading the options, the tables'
