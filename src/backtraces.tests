@@ -1,6 +1,6 @@
 // These tests run the real main with --return-after and --lines.
-import server/scenarios { CommandResult, run_command }
-import ./main
+import server/scenarios { CommandResult }
+import ./runners { run_main }
 
 const web_boot = "[cpu0 #1 r0 switch web]\n[cpu0 #2 r1 load net.ko 0xc0000000 0x1000 a11ce5]\n"
 
@@ -17,18 +17,6 @@ const net_table = """
 
   """
 
-// Runs the tool on these tables, and leaves the boot's lines out of what it printed.
-fn run_after(boot: Str, tables: [[u8]], options: Str, lines: [u8]) -> CommandResult {
-  var done = CommandResult {}
-  scenarios.run(main.main, autostart: false, () => {
-    for index, contents in tables { scenarios.write_file("syms/{index}.sym", contents) }
-    done = run_command("-s syms {options}", input: concat([boot, lines]))
-  })
-
-  if done.exit_code != 0 { return done }
-  CommandResult { ..done, stdout: done.stdout.strip_prefix(boot) else panic("a boot is unchanged") }
-}
-
 test "an address is a return address just after a TEXT or another one" with scenarios {
   lines = """
     [cpu0 #3 r1] elr=0xc0000180 lr=0xc0000180 pc=0xc0000180 LR=0xc0000180
@@ -42,7 +30,7 @@ test "an address is a return address just after a TEXT or another one" with scen
     [cpu0 #5 r1] \u{1b}[1mlr=\u{1b}[0mnet.ko!net_poll+0x80 lr=none net.ko!net_drop+0x0 bt:
     bt: [cpu0 #6 r1] net.ko!net_drop+0x0
     """
-  expect run_after(web_boot, [net_table], "--return-after lr= --return-after bt:", lines)
+  expect run_main([net_table], "--return-after lr= --return-after bt:", lines, boot: web_boot)
     == CommandResult { stdout: named }
 }
 
@@ -67,7 +55,7 @@ test "the byte before a return address decides its module and its function" with
     [cpu0 #9 r4] from 0xc0002000 (disk.ko+0x1000: no symbols)
     [cpu0 #10 r4] from 0xc0000000 from 0x0
     """
-  expect run_after(web_boot, [net_table], "--return-after from", lines)
+  expect run_main([net_table], "--return-after from", lines, boot: web_boot)
     == CommandResult { stdout: named }
 }
 
@@ -77,20 +65,20 @@ test "a line that's uncertain keeps its return addresses" with scenarios {
     ("[cpu0 #3 r2] lr=0xc0000180", "web's modules are unknown"),
     ("[cpu0 #3 r1] lr=0xc0000180]", "two lines may have run together"),
   )
-  expect run_after(web_boot, [net_table], "--return-after lr=", line)
+  expect run_main([net_table], "--return-after lr=", line, boot: web_boot)
     == CommandResult { stdout: "{line} [uncertain: {doubt}]" }
 }
 
 test "a TEXT may start with a dash, and isn't looked for in a stamp or a name" with scenarios {
   options = "--return-after '->' --return-after ']' --return-after net_drop+0x0"
   line = "[cpu0 #3 r1] 0xc0000180 0xc0000180->0xc0000180"
-  expect run_after(web_boot, [net_table], options, line).stdout
+  expect run_main([net_table], options, line, boot: web_boot).stdout
     == "[cpu0 #3 r1] net.ko!net_drop+0x0 net.ko!net_drop+0x0->net.ko!net_poll+0x80"
 }
 
 test "an empty TEXT is a wrong option" with scenarios {
   options = each("--return-after ''", "--return-after lr= --return-after=")
-  done = run_after(web_boot, [net_table], options, "")
+  done = run_main([net_table], options, "", boot: web_boot)
   expect done.exit_code == 2 and done.stdout == ""
   expect done.stderr.contains("--return-after") and done.stderr.contains("can't be empty")
 }
@@ -109,7 +97,7 @@ const hv_header = """
 // What follows the stamp, when a line has the address at this offset in hv.
 fn with_lines(records: Str, offset: Int) -> Text? {
   line = "[cpu0 #3 r1] 0xa000{offset.hex(4)}"
-  done = run_after(host_boot, [hv_header + records], "--lines", line)
+  done = run_main([hv_header + records], "--lines", line, boot: host_boot)
   done.stdout.strip_prefix("[cpu0 #3 r1] ")
 }
 
@@ -160,7 +148,7 @@ test "a backtrace names each call, with its source file and line" with scenarios
     [cpu0 #6 r1] [<hv!handle_exit+0x180 (at exit.c:90)>] at hv!handle_exit+0x60 (at exit.c:90)
     [cpu0 #8 r1] [<00000000a0001020>] [uncertain: cpu0's context is unknown]
     """
-  expect run_after(host_boot, [contents], "--lines --return-after '[<'", lines)
+  expect run_main([contents], "--lines --return-after '[<'", lines, boot: host_boot)
     == CommandResult { stdout: named }
 }
 
@@ -194,7 +182,7 @@ test "an unknown place is omitted, with its parentheses if they'd be empty" with
     [cpu0 #5 r1] hv!handle_exit+0x60 (vmread at my headers/vmx.h:12 inlined in handle_exit)
     [cpu0 #6 r1] hv!handle_exit+0x17f (at exit.c:99) hv!panic+0x0
     """
-  expect run_after(host_boot, [contents], "--lines", lines) == CommandResult { stdout: named }
+  expect run_main([contents], "--lines", lines, boot: host_boot) == CommandResult { stdout: named }
 }
 
 test "a line record or a call that's left out costs the innermost place" with scenarios {
@@ -228,7 +216,7 @@ test "a line record or a call that's left out costs the innermost place" with sc
     [cpu0 #5 r1] hv!handle_exit+0x30 (decode_exit inlined in handle_exit at exit.c:88)
     [cpu0 #6 r1] hv!handle_exit+0x40 hv!handle_exit+0x50 (at exit.c:90)
     """
-  expect run_after(host_boot, [contents], "--lines", lines) == CommandResult {
+  expect run_main([contents], "--lines", lines, boot: host_boot) == CommandResult {
     stdout: named,
     stderr: "crashnames: syms/0.sym: left out 3 overlapping ranges\n",
   }
@@ -254,8 +242,8 @@ test "a malformed line record stops the run only with --lines" with scenarios {
   named = """
     [cpu0 #3 r1] [<net.ko!net_poll+0x10>] lr=0xc0000180 (net.ko+0x180: not in a function)
     """
-  expect run_after(web_boot, [contents], "", lines) == CommandResult { stdout: named }
-  expect run_after(web_boot, [contents], "--lines", lines) == CommandResult {
+  expect run_main([contents], "", lines, boot: web_boot) == CommandResult { stdout: named }
+  expect run_main([contents], "--lines", lines, boot: web_boot) == CommandResult {
     exit_code: 2,
     stderr: "crashnames: syms/0.sym:4: expected START SIZE LINE FILE\n",
   }
@@ -263,8 +251,8 @@ test "a malformed line record stops the run only with --lines" with scenarios {
 
 test "two tables that give different places stop the run only with --lines" with scenarios {
   moved = net_table.replace("net/poll.c", "poll.c")
-  expect run_after(web_boot, [net_table, moved], "", "") == CommandResult {}
-  expect run_after(web_boot, [net_table, moved], "--lines", "") == CommandResult {
+  expect run_main([net_table, moved], "", "", boot: web_boot) == CommandResult {}
+  expect run_main([net_table, moved], "--lines", "", boot: web_boot) == CommandResult {
     exit_code: 2,
     stderr: "crashnames: syms/1.sym: it differs from an earlier table for this build of net.ko\n",
   }
@@ -273,7 +261,7 @@ test "two tables that give different places stop the run only with --lines" with
 test "a place comes from the table that gave the name" with scenarios {
   other_build = net_table.replace("A11CE5", "A11CE6").replace("net/poll.c", "poll.c")
   lines = "[cpu0 #3 r2 load net.ko 0xd0000000 0x1000 a11ce6] 0xc0000100 0xd0000100"
-  expect run_after(web_boot, [net_table, other_build], "--lines", lines).stdout.cut(']').1
+  expect run_main([net_table, other_build], "--lines", lines, boot: web_boot).stdout.cut(']').1
     == " net.ko!net_poll+0x0 (at net/poll.c:41) net.ko!net_poll+0x0 (at poll.c:41)"
 }
 
@@ -281,10 +269,11 @@ test "a table that's cut short stops the run, with or without --lines" with scen
   (records, line_number) =
     each(("FUNC 1000 180 0 handle_e", 7), ("FUNC 1000 180 0 handle_exit\n1000 20 8", 8))
   line = "[cpu0 #3 r1] 0xa0001034\n"
-  expect run_after(host_boot, [hv_header + records], each("", "--lines"), line) == CommandResult {
-    exit_code: 2,
-    stderr: "crashnames: syms/0.sym:{line_number}: the table is cut short: this line has no newline\n",
-  }
+  expect run_main([hv_header + records], each("", "--lines"), line, boot: host_boot)
+    == CommandResult {
+      exit_code: 2,
+      stderr: "crashnames: syms/0.sym:{line_number}: the table is cut short: this line has no newline\n",
+    }
 }
 
 const load_hv = "[cpu0 #1 r1 load hv 0xa0000000 0x8000 5eed01]\n"
@@ -314,15 +303,16 @@ test "shared code is marked, after its inlined calls and places" with scenarios 
     [cpu0 #4 r1] pc=hv!m+0x0 (at nop.c:11) lr=hv!vmx_nop+0x40 (shared code)
     [cpu0 #5 r1] lr=0xa0001000 (hv+0x1000: not in a function)
     """
-  expect run_after(load_hv, [contents], "--start-in host --return-after lr= --lines", lines)
+  expect run_main([contents], "--start-in host --return-after lr= --lines", lines, boot: load_hv)
     == CommandResult { stdout: named }
 }
 
 test "two tables stop the run if only one says that some code is shared" with scenarios {
   contents = "MODULE Linux x86_64 5EED01 hv\nFUNC m 1000 180 0 vmx_nop\n"
   tables = [contents.bytes, contents.replace("FUNC m", "FUNC").bytes]
-  expect run_after(load_hv, tables, "--start-in host", "[cpu0 #2 r1] 0xa0001034") == CommandResult {
-    exit_code: 2,
-    stderr: "crashnames: syms/1.sym: it differs from an earlier table for this build of hv\n",
-  }
+  expect run_main(tables, "--start-in host", "[cpu0 #2 r1] 0xa0001034", boot: load_hv)
+    == CommandResult {
+      exit_code: 2,
+      stderr: "crashnames: syms/1.sym: it differs from an earlier table for this build of hv\n",
+    }
 }

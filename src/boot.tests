@@ -1,6 +1,6 @@
 // These tests run the real main on consoles that start at boot.
-import server/scenarios { CommandResult, run_command }
-import ./main
+import server/scenarios { CommandResult }
+import ./runners { run_main }
 
 const hv_table = """
   MODULE Linux x86_64 5EED01 hv
@@ -13,19 +13,8 @@ const hv_table = """
   """
 
 const net_table = "MODULE Linux x86_64 A11CE5 net.ko\nFUNC 100 80 0 net_poll\n"
+const tables: List<[u8]> = [hv_table, net_table]
 const load_hv = "[cpu0 #1 r1 load hv 0xa0000000 0x8000 5eed01]\n"
-
-fn run_with(options: Str, lines: Str) -> CommandResult {
-  var done = CommandResult {}
-  scenarios.run(
-    main.main,
-    autostart: false,
-    files: [("syms/hv.sym", hv_table), ("syms/net.sym", net_table)],
-    () => { done = run_command("-s syms {options}", input: lines) },
-  )
-
-  done
-}
 
 test "a crash during boot is named on every processor" with scenarios {
   lines = """
@@ -40,7 +29,7 @@ test "a crash during boot is named on every processor" with scenarios {
     [cpu1 #1 r1] at hv!start_cpu+0x4
 
     """
-  expect run_with("--start-in host", lines) == CommandResult { stdout: printed }
+  expect run_main(tables, "--start-in host", lines) == CommandResult { stdout: printed }
 }
 
 test "a processor leaves the start context at its own first switch" with scenarios {
@@ -64,7 +53,7 @@ test "a processor leaves the start context at its own first switch" with scenari
     [cpu0 #5 r1 switch host] at hv!early_init+0x10
 
     """
-  expect run_with("--start-in host", lines) == CommandResult { stdout: printed }
+  expect run_main(tables, "--start-in host", lines) == CommandResult { stdout: printed }
 }
 
 test "the last --start-in counts, and is the context that a switch names" with scenarios {
@@ -90,7 +79,8 @@ test "the last --start-in counts, and is the context that a switch names" with s
     [cpu0 #5 r4] at 0xb0000110
 
     """
-  expect run_with("--start-in web --start-in host", lines) == CommandResult { stdout: printed }
+  expect run_main(tables, "--start-in web --start-in host", lines)
+    == CommandResult { stdout: printed }
 }
 
 test "each processor is in the start context again after a restart" with scenarios {
@@ -112,7 +102,7 @@ test "each processor is in the start context again after a restart" with scenari
     [cpu1 #1 r1] at hv!start_cpu+0x4
 
     """
-  expect run_with("--start-in host", lines) == CommandResult { stdout: printed }
+  expect run_main(tables, "--start-in host", lines) == CommandResult { stdout: printed }
 }
 
 test "--start-in works with --lines and --return-after" with scenarios {
@@ -126,7 +116,7 @@ test "--start-in works with --lines and --return-after" with scenarios {
     [cpu0 #2 r1] pc=hv!start_cpu+0x0 (at boot.c:30) lr=hv!early_init+0x40 (at boot.c:12)
 
     """
-  expect run_with("--start-in host --lines --return-after lr=", lines)
+  expect run_main(tables, "--start-in host --lines --return-after lr=", lines)
     == CommandResult { stdout: printed }
 }
 
@@ -143,19 +133,19 @@ test "without --start-in, a processor's context is unknown until its first switc
     [cpu0 #3 r1 switch host] at 0xa0000110 [uncertain: host's modules are unknown]
 
     """
-  expect run_with("", lines) == CommandResult { stdout: printed }
+  expect run_main(tables, "", lines) == CommandResult { stdout: printed }
 }
 
 test "a guest's address isn't named from the hypervisor when its switch was lost" with scenarios {
   (cpu, line) = each((0, 3), (1, 2))
   lines = "{load_hv}[cpu{cpu} #{line} r1] at 0xa0000110"
-  expect run_with("--start-in host", lines)
+  expect run_main(tables, "--start-in host", lines)
     == CommandResult { stdout: "{lines} [uncertain: cpu{cpu}'s context is unknown]" }
 }
 
 test "a CONTEXT that no switch could name is a wrong option" with scenarios {
   context = each("", "my host", " host", "host\t", "host]", "[host")
-  expect run_with("--start-in '{context}'", load_hv) == CommandResult {
+  expect run_main(tables, "--start-in '{context}'", load_hv) == CommandResult {
     exit_code: 2,
     stderr: "crashnames: --start-in has to be one word of UTF-8, with no brackets (see --help)\n",
   }
@@ -164,6 +154,6 @@ test "a CONTEXT that no switch could name is a wrong option" with scenarios {
 test "any CONTEXT that a switch could name is accepted" with scenarios {
   context = each("host@2", "-host", "hôte", "reset")
   stamp = "[cpu1 #1 r1 switch {context}]"
-  expect run_with("--start-in {context}", "{load_hv}{stamp} 0xa0000110")
+  expect run_main(tables, "--start-in {context}", "{load_hv}{stamp} 0xa0000110")
     == CommandResult { stdout: "{load_hv}{stamp} hv!early_init+0x10" }
 }
