@@ -1,10 +1,9 @@
 // These tests run the real main with --return-after and --lines.
 import server/scenarios { CommandResult }
 import ./runners { run_main }
+import ./samples { demo_tables, host_boot, load_hv, web_boot }
 
-const web_boot = "[cpu0 #1 r0 switch web]\n[cpu0 #2 r1 load net.ko 0xc0000000 0x1000 a11ce5]\n"
-
-const net_table = """
+const net_with_places = """
   MODULE Linux x86_64 A11CE5 net.ko
   FILE 0 net/poll.c
   FUNC 100 80 0 net_poll
@@ -30,7 +29,7 @@ test "an address is a return address just after a TEXT or another one" with scen
     [cpu0 #5 r1] \u{1b}[1mlr=\u{1b}[0mnet.ko!net_poll+0x80 lr=none net.ko!net_drop+0x0 bt:
     bt: [cpu0 #6 r1] net.ko!net_drop+0x0
     """
-  expect run_main([net_table], "--return-after lr= --return-after bt:", lines, boot: web_boot)
+  expect run_main([net_with_places], "--return-after lr= --return-after bt:", lines, boot: web_boot)
     == CommandResult { stdout: named }
 }
 
@@ -55,7 +54,7 @@ test "the byte before a return address decides its module and its function" with
     [cpu0 #9 r4] from 0xc0002000 (disk.ko+0x1000: no symbols)
     [cpu0 #10 r4] from 0xc0000000 from 0x0
     """
-  expect run_main([net_table], "--return-after from", lines, boot: web_boot)
+  expect run_main([net_with_places], "--return-after from", lines, boot: web_boot)
     == CommandResult { stdout: named }
 }
 
@@ -65,25 +64,24 @@ test "a line that's uncertain keeps its return addresses" with scenarios {
     ("[cpu0 #3 r2] lr=0xc0000180", "web's modules are unknown"),
     ("[cpu0 #3 r1] lr=0xc0000180]", "two lines may have run together"),
   )
-  expect run_main([net_table], "--return-after lr=", line, boot: web_boot)
+  expect run_main([net_with_places], "--return-after lr=", line, boot: web_boot)
     == CommandResult { stdout: "{line} [uncertain: {doubt}]" }
 }
 
 test "a TEXT may start with a dash, and isn't looked for in a stamp or a name" with scenarios {
   options = "--return-after '->' --return-after ']' --return-after net_drop+0x0"
   line = "[cpu0 #3 r1] 0xc0000180 0xc0000180->0xc0000180"
-  expect run_main([net_table], options, line, boot: web_boot).stdout
+  expect run_main([net_with_places], options, line, boot: web_boot).stdout
     == "[cpu0 #3 r1] net.ko!net_drop+0x0 net.ko!net_drop+0x0->net.ko!net_poll+0x80"
 }
 
 test "an empty TEXT is a wrong option" with scenarios {
   options = each("--return-after ''", "--return-after lr= --return-after=")
-  done = run_main([net_table], options, "", boot: web_boot)
+  done = run_main([net_with_places], options, "", boot: web_boot)
   expect done.exit_code == 2 and done.stdout == ""
   expect done.stderr.contains("--return-after") and done.stderr.contains("can't be empty")
 }
 
-const host_boot = "[cpu0 #1 r0 switch host]\n[cpu0 #2 r1 load hv 0xa0000000 0x8000 5eed01]\n"
 const hv_header = """
   MODULE Linux x86_64 5EED01 hv
   INLINE_ORIGIN 0 outer
@@ -117,23 +115,6 @@ test "a call that's repeated from another place keeps its own calls" with scenar
 }
 
 test "a backtrace names each call, with its source file and line" with scenarios {
-  contents = """
-    MODULE Linux x86_64 5EED01 hv
-    FILE 0 exit.c
-    FILE 1 decode.h
-    FILE 2 vmx.h
-    INLINE_ORIGIN 0 decode_exit
-    INLINE_ORIGIN 1 vmread
-    FUNC 1000 180 0 handle_exit
-    INLINE 0 88 0 0 1020 40
-    INLINE 1 31 1 1 1030 8
-    1000 20 85 0
-    1020 10 30 1
-    1030 8 12 2
-    1038 28 33 1
-    1060 120 90 0
-
-    """
   lines = """
     [cpu0 #3 r1] rip=0xa0001034
     [cpu0 #4 r1] [<00000000a0001060>]
@@ -148,7 +129,7 @@ test "a backtrace names each call, with its source file and line" with scenarios
     [cpu0 #6 r1] [<hv!handle_exit+0x180 (at exit.c:90)>] at hv!handle_exit+0x60 (at exit.c:90)
     [cpu0 #8 r1] [<00000000a0001020>] [uncertain: cpu0's context is unknown]
     """
-  expect run_main([contents], "--lines --return-after '[<'", lines, boot: host_boot)
+  expect run_main(demo_tables, "--lines --return-after '[<'", lines, boot: host_boot)
     == CommandResult { stdout: named }
 }
 
@@ -250,18 +231,19 @@ test "a malformed line record stops the run only with --lines" with scenarios {
 }
 
 test "two tables that give different places stop the run only with --lines" with scenarios {
-  moved = net_table.replace("net/poll.c", "poll.c")
-  expect run_main([net_table, moved], "", "", boot: web_boot) == CommandResult {}
-  expect run_main([net_table, moved], "--lines", "", boot: web_boot) == CommandResult {
+  moved = net_with_places.replace("net/poll.c", "poll.c")
+  expect run_main([net_with_places, moved], "", "", boot: web_boot) == CommandResult {}
+  expect run_main([net_with_places, moved], "--lines", "", boot: web_boot) == CommandResult {
     exit_code: 2,
     stderr: "crashnames: syms/1.sym: it differs from an earlier table for this build of net.ko\n",
   }
 }
 
 test "a place comes from the table that gave the name" with scenarios {
-  other_build = net_table.replace("A11CE5", "A11CE6").replace("net/poll.c", "poll.c")
+  other_build = net_with_places.replace("A11CE5", "A11CE6").replace("net/poll.c", "poll.c")
   lines = "[cpu0 #3 r2 load net.ko 0xd0000000 0x1000 a11ce6] 0xc0000100 0xd0000100"
-  expect run_main([net_table, other_build], "--lines", lines, boot: web_boot).stdout.cut(']').1
+  expect run_main([net_with_places, other_build], "--lines", lines, boot: web_boot).stdout
+      .cut(']').1
     == " net.ko!net_poll+0x0 (at net/poll.c:41) net.ko!net_poll+0x0 (at poll.c:41)"
 }
 
@@ -275,8 +257,6 @@ test "a table that's cut short stops the run, with or without --lines" with scen
       stderr: "crashnames: syms/0.sym:{line_number}: the table is cut short: this line has no newline\n",
     }
 }
-
-const load_hv = "[cpu0 #1 r1 load hv 0xa0000000 0x8000 5eed01]\n"
 
 test "shared code is marked, after its inlined calls and places" with scenarios {
   contents = """

@@ -1,8 +1,9 @@
 // These tests run the real main on consoles that start at boot.
 import server/scenarios { CommandResult }
 import ./runners { run_main }
+import ./samples { demo_net_table, load_hv }
 
-const hv_table = """
+const early_hv_table = """
   MODULE Linux x86_64 5EED01 hv
   FILE 0 boot.c
   FUNC 100 40 0 early_init
@@ -12,9 +13,7 @@ const hv_table = """
 
   """
 
-const net_table = "MODULE Linux x86_64 A11CE5 net.ko\nFUNC 100 80 0 net_poll\n"
-const tables: List<[u8]> = [hv_table, net_table]
-const load_hv = "[cpu0 #1 r1 load hv 0xa0000000 0x8000 5eed01]\n"
+const tables: List<[u8]> = [early_hv_table, demo_net_table]
 
 test "a crash during boot is named on every processor" with scenarios {
   lines = """

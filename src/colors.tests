@@ -2,15 +2,12 @@
 import ./addresses { Address }
 import ./filter { Filter }
 import ./joins { joined_note }
-import ./samples { catalog_of }
+import ./samples { catalog_of, demo_tables, load_hv }
 import ./stamps
-
-const hv_table: [u8] = embed "../demo/symbols/hv.sym"
-const load_hv = "[cpu0 #1 r1 load hv 0xa0000000 0x8000 5eed01]\n"
 
 // What the lines become after hv's load, with `--start-in host --return-after lr=`.
 fn rewritten(lines: Str, reads_places: Bool = false) -> Text? {
-  catalog = catalog_of([hv_table], reads_places)
+  catalog = catalog_of(demo_tables, reads_places)
   var filter = Filter.new(catalog, [copy "lr=".bytes], "host"), output = List<u8>()
   filter.rewrite(load_hv + lines, edit output)
   output.utf8()?.strip_prefix(load_hv)

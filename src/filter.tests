@@ -1,13 +1,5 @@
 import ./joins { joined_note, loses_both }
-import ./samples { catalog_of, disk_table, net_table }
-
-const boot = """
-  [cpu0 #1 r0 switch a]
-  [cpu0 #2 r1 load net 0x1000 0x100 aa]
-  [cpu1 #1 r0 switch b]
-  [cpu1 #2 r1 load disk 0x1000 0x100 bb]
-
-  """
+import ./samples { catalog_of, disk_table, net_table, small_boot }
 
 fn rewritten(console: [u8]) -> List<u8> {
   var filter = Filter.new(catalog_of([net_table, disk_table])), output = List<u8>()
@@ -15,7 +7,9 @@ fn rewritten(console: [u8]) -> List<u8> {
   output
 }
 
-fn after_boot(lines: Str) -> Text? { rewritten(boot + lines).utf8()?.strip_prefix(boot) }
+fn after_boot(lines: Str) -> Text? {
+  rewritten(small_boot + lines).utf8()?.strip_prefix(small_boot)
+}
 
 expect after_boot("[cpu0 #3 r1] 0x1010 0x5 (0x1041)\n[cpu1 #3 r1] 0x1010")
   == "[cpu0 #3 r1] net!poll+0x0 0x5 (net!send+0x1)\n[cpu1 #3 r1] disk!seek+0x10"
@@ -43,7 +37,7 @@ test "any bytes with no stamp pass through" (console: List<u8>) {
 }
 
 test "a damaged console keeps all of its lines" (position: u16, new_byte: u8?) {
-  var console = concat([boot, "[cpu0 #3 r1] 0x101a\n[cpu0 #4 r2 unload net 0x1000]\n"])
+  var console = concat([small_boot, "[cpu0 #3 r1] 0x101a\n[cpu0 #4 r2 unload net 0x1000]\n"])
   at = Int(position) % console.size
   if new_byte is some(byte) { console[at] = byte } else { _ = console.remove(at) }
   expect rewritten(console).split('\n').count() == console.split('\n').count()
@@ -61,9 +55,9 @@ fn expect_no_names(stamp: [u8]) {
   }
 
   for line in [concat([whole, " ", other]), concat([other, " ", whole])] {
-    expect rewritten(concat([boot, line, " \n[cpu0 #4 r1] 0x1010\n[cpu1 #4 r1] 0x1010"]))
+    expect rewritten(concat([small_boot, line, " \n[cpu0 #4 r1] 0x1010\n[cpu1 #4 r1] 0x1010"]))
       == concat([
-        boot,
+        small_boot,
         line,
         "{note} \n[cpu0 #4 r1] {next}",
         "\n[cpu1 #4 r1] 0x1010 [uncertain: cpu1's context is unknown]",
@@ -107,7 +101,7 @@ test "a burst of lost bytes gives no names, if it leaves any of the next line's 
           or loses_both(rest)
           or loses_both(rest.replace("\u{1b}[", " "))  // A color code opens no bracket.
         note = if is_lost or addresses.find(rest, 0) is none { "" } else { joined_note }
-        console = concat([boot, "[cpu0 #3 r1]", rest])
+        console = concat([small_boot, "[cpu0 #3 r1]", rest])
         expect rewritten(console).utf8() == concat([console, note]).utf8()
       }
     }
@@ -125,7 +119,7 @@ test "lines keep their order and their ends, however they're batched" (
   lines: List<(Ending, Bool)>,
 ) {
   var filter = Filter.new(catalog_of([net_table, disk_table])), output = List<u8>()
-  var batch = Text(boot), expected = Text(boot)
+  var batch = Text(small_boot), expected = Text(small_boot)
   for index, (ending, ends_batch) in lines {
     stamp = "[cpu1 #{index + 3} r1]"
     offset = index % 0x80
@@ -235,6 +229,7 @@ test "a path is printed byte for byte" (bytes: List<u8>) {
   contents = concat([disk_table, "INLINE_ORIGIN 0 g\nINLINE 0 7 3 0 0 8\nFILE 3 ", path])
   catalog = catalog_of([concat([contents, each("\n", "\r\n")])], reads_places: true)
   var filter = Filter.new(catalog), output = List<u8>()
-  filter.rewrite(boot + "[cpu1 #3 r1] 0x1000", edit output)
-  expect output == concat([boot, "[cpu1 #3 r1] disk!seek+0x0 (g inlined in seek at ", path, ":7)"])
+  filter.rewrite(small_boot + "[cpu1 #3 r1] 0x1000", edit output)
+  expect output
+    == concat([small_boot, "[cpu1 #3 r1] disk!seek+0x0 (g inlined in seek at ", path, ":7)"])
 }

@@ -1,4 +1,5 @@
 import random
+import ./samples { load_hv }
 import ./stamps
 
 // Says what's known at this stamp: a context and its modules, or what's in doubt.
@@ -99,31 +100,35 @@ test "a restart ends every doubt from before it" {
 
 fn from_host(lines: [Str]) -> Text { after(lines, start_context: "host") }
 
-const load_hv = "cpu0 #1 r1 load hv 0x100 0x100 aa"
+fn after_hv_load(lines: [Str]) -> Text {
+  var all: List<Str> = [load_hv.trim_chars(ascii_set("[]\n"))]
+  all.extend(lines)
+  from_host(all)
+}
 
 test "each processor runs the start context until its first switch" {
   expect from_host(["cpu0 #1 r0"]) == "host: "
-  expect from_host([load_hv, each("cpu0 #2 r1", "cpu1 #1 r1")]) == "host: hv"
-  expect from_host([load_hv, "cpu0 #2 r0 switch a", "cpu0 #3 r0"]) == "a: "
+  expect after_hv_load([each("cpu0 #2 r1", "cpu1 #1 r1")]) == "host: hv"
+  expect after_hv_load(["cpu0 #2 r0 switch a", "cpu0 #3 r0"]) == "a: "
   expect from_host(["cpu0 #0 r0 switch a", "cpu0 #1 r0"]) == "a: "
 }
 
 test "a lost line may have been a switch out of the start context" {
-  expect from_host([load_hv, each("cpu0 #3 r1", "cpu1 #2 r1", "cpu1 #0 r1")]) == "which context?"
-  expect from_host([load_hv, "cpu0 #2 r0 switch a", "cpu0 #4 r1"]) == "which context?"
-  expect from_host([load_hv, "cpu1 #2 r2 unload hv 0x100", "cpu0 #2 r1"]) == "host: hv"
+  expect after_hv_load([each("cpu0 #3 r1", "cpu1 #2 r1", "cpu1 #0 r1")]) == "which context?"
+  expect after_hv_load(["cpu0 #2 r0 switch a", "cpu0 #4 r1"]) == "which context?"
+  expect after_hv_load(["cpu1 #2 r2 unload hv 0xa0000000", "cpu0 #2 r1"]) == "host: hv"
 }
 
 test "a processor that starts late doesn't end a doubt about the start context" {
   expect from_host(["cpu1 #1 r1"]) == "host?"
-  expect from_host([load_hv, "cpu0 #2 r2", "cpu1 #1 r{each(0..3)}"]) == "host?"
+  expect after_hv_load(["cpu0 #2 r2", "cpu1 #1 r{each(0..3)}"]) == "host?"
 }
 
 test "after a restart, the start context is empty, and only a line #1 is known to be in it" {
   guest = "cpu0 #2 r0 switch a"
-  expect from_host([load_hv, guest, "cpu0 #1 r0"]) == "host: "
-  expect from_host([load_hv, guest, "cpu0 #2 r0"]) == "which context?"
-  expect from_host([load_hv, guest, "cpu0 #2 r0", "cpu1 #1 r0"]) == "host: "
+  expect after_hv_load([guest, "cpu0 #1 r0"]) == "host: "
+  expect after_hv_load([guest, "cpu0 #2 r0"]) == "which context?"
+  expect after_hv_load([guest, "cpu0 #2 r0", "cpu1 #1 r0"]) == "host: "
 }
 
 // A plain model of the rules in README.md and NOTES.md, for stamps that needn't tell the truth. A

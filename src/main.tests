@@ -3,7 +3,7 @@ import file_details
 import unix
 import server/scenarios { CommandResult, becomes_true, run_command, start_command }
 import ./runners { run_main }
-import ./samples { disk_table, net_table }
+import ./samples { demo_boot, demo_tables, disk_table, net_table }
 
 const boot = """
   [cpu0 #1 r0 switch a]
@@ -60,19 +60,6 @@ test "a console with no stamps passes through with a warning" with scenarios {
     }
   })
 }
-
-// The start of demo/console.log, and the functions that are at 0xc0000110 in web and in db.
-const demo_net_table = "MODULE Linux x86_64 A11CE5 net.ko\nFUNC 100 80 0 net_poll\n"
-const demo_disk_table = "MODULE Linux x86_64 D15C02 disk.ko\nFUNC 100 c0 0 disk_read\n"
-const demo_boot = """
-  [cpu0 #1 r0 switch web]
-  [cpu0 #2 r1 load net.ko 0xc0000000 0x1000 a11ce5]
-  [cpu1 #1 r0 switch db]
-  [cpu1 #2 r1 load disk.ko 0xc0000000 0x1000 d15c02]
-
-  """
-
-const demo_tables: List<[u8]> = [demo_net_table, demo_disk_table]
 
 test "an address after another processor's damaged stamp gets no name" with scenarios {
   expect run_main(demo_tables, "", "[cpu0 #3 r1] at 0xc0000110", boot: demo_boot)

@@ -1,4 +1,4 @@
-// Symbol tables that several modules' tests share.
+// The symbol tables and consoles that several modules' tests share.
 import ./breakpad
 import ./catalog { Catalog }
 
@@ -15,6 +15,30 @@ pub const net_table = """
   """
 
 pub const disk_table = "MODULE Linux x86_64 BB disk\nFUNC 0 80 0 seek\n"
+
+// Guests a and b have the two small modules above at the same address.
+pub const small_boot = """
+  [cpu0 #1 r0 switch a]
+  [cpu0 #2 r1 load net 0x1000 0x100 aa]
+  [cpu1 #1 r0 switch b]
+  [cpu1 #2 r1 load disk 0x1000 0x100 bb]
+
+  """
+
+pub const demo_net_table: [u8] = embed "../demo/symbols/net.sym"
+const demo_disk_table: [u8] = embed "../demo/symbols/disk.sym"
+const demo_hv_table: [u8] = embed "../demo/symbols/hv.sym"
+pub const demo_tables: List<[u8]> = [demo_net_table, demo_disk_table, demo_hv_table]
+
+// The start of demo/console.log. Guests web and db have different functions at 0xc0000110.
+pub const web_boot = "[cpu0 #1 r0 switch web]\n[cpu0 #2 r1 load net.ko 0xc0000000 0x1000 a11ce5]\n"
+
+pub const demo_boot =
+  web_boot + "[cpu1 #1 r0 switch db]\n[cpu1 #2 r1 load disk.ko 0xc0000000 0x1000 d15c02]\n"
+
+// The hypervisor loads itself, with no switch before that or with one.
+pub const load_hv = "[cpu0 #1 r1 load hv 0xa0000000 0x8000 5eed01]\n"
+pub const host_boot = "[cpu0 #1 r0 switch host]\n[cpu0 #2 r1 load hv 0xa0000000 0x8000 5eed01]\n"
 
 pub fn catalog_of(tables: [[u8]], reads_places: Bool = false) -> Catalog {
   var catalog = Catalog.new()
