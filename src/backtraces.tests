@@ -230,6 +230,24 @@ test "a malformed line record stops the run only with --lines" with scenarios {
   }
 }
 
+test "a mistake before a repeated FILE id is the one that's reported" with scenarios {
+  contents = """
+    MODULE Linux x86_64 5EED01 hv
+    FILE 0 panic.c
+    FUNC 1200 60 0 panic
+    1200 60 17 1
+    FUNC 1300
+    FILE 0 again.c
+    FILE 1 late.c
+
+    """
+  lines = "[cpu0 #2 r1] 0xa0001210\n"
+  expect run_main([contents], "--start-in host --lines", lines, boot: load_hv) == CommandResult {
+    exit_code: 2,
+    stderr: "crashnames: syms/0.sym:5: expected FUNC START SIZE PARAMETERS NAME\n",
+  }
+}
+
 test "two tables that give different places stop the run only with --lines" with scenarios {
   moved = net_with_places.replace("net/poll.c", "poll.c")
   expect run_main([net_with_places, moved], "", "", boot: web_boot) == CommandResult {}

@@ -1,7 +1,7 @@
 // These tests run the real main on consoles that start at boot.
 import server/scenarios { CommandResult }
 import ./runners { run_main }
-import ./samples { demo_net_table, load_hv }
+import ./samples { demo_net_table, demo_tables, load_hv }
 
 const early_hv_table = """
   MODULE Linux x86_64 5EED01 hv
@@ -140,6 +140,29 @@ test "a guest's address isn't named from the hypervisor when its switch was lost
   lines = "{load_hv}[cpu{cpu} #{line} r1] at 0xa0000110"
   expect run_main(tables, "--start-in host", lines)
     == CommandResult { stdout: "{lines} [uncertain: cpu{cpu}'s context is unknown]" }
+}
+
+test "only a processor that's first heard at #1 is in the start context" with scenarios {
+  lines = """
+    [cpu1 #2 r1] 0xa0001210
+    [cpu2 #0 r1] 0xa0001210
+    [cpu2 #1 r1] 0xa0001210
+    [cpu3 #1 r1] 0xa0001210
+    [cpu0 #3 r1] 0xa0001210
+    [cpu0 #4 r1 switch host] 0xa0001210
+
+    """
+  printed = """
+    [cpu1 #2 r1] 0xa0001210 [uncertain: cpu1's context is unknown]
+    [cpu2 #0 r1] 0xa0001210 [uncertain: cpu2's context is unknown]
+    [cpu2 #1 r1] 0xa0001210 [uncertain: cpu2's context is unknown]
+    [cpu3 #1 r1] hv!panic+0x10
+    [cpu0 #3 r1] 0xa0001210 [uncertain: cpu0's context is unknown]
+    [cpu0 #4 r1 switch host] hv!panic+0x10
+
+    """
+  expect run_main(demo_tables, "--start-in host", lines, boot: load_hv)
+    == CommandResult { stdout: printed }
 }
 
 test "a CONTEXT that no switch could name is a wrong option" with scenarios {

@@ -81,6 +81,13 @@ test "a table has to start with its module" {
   expect parse(contents) fails BadTable { line_number: 1, problem: :no_module }
 }
 
+test "a header has to be UTF-8" {
+  expect parse(concat(["MODULE Linux x86_64 AB12 ", [u8(0xff)], "\n"])) fails BadTable {
+    line_number: 1,
+    problem: :not_utf8,
+  }
+}
+
 fn problem_in(record: [u8], reads_places: Bool = false) -> Problem? {
   _ = parse(concat([header, origins, "FUNC 0 8 0 f\n", record, "\n"]), reads_places) catch e {
     expect e.line_number == 6

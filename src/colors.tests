@@ -1,7 +1,9 @@
 // These tests run the filter on lines with color codes in them.
+import server/scenarios { CommandResult }
 import ./addresses { Address }
 import ./filter { Filter }
 import ./joins { joined_note }
+import ./runners { run_main }
 import ./samples { catalog_of, demo_tables, load_hv }
 import ./stamps
 
@@ -63,6 +65,32 @@ test "color makes no interval, and hides no damage in one" {
     """
   expect rewritten(lines + "[cpu0 #5 r1] 0xa0001210")
     == lines.replace("\n", "{joined_note}\n") + "[cpu0 #5 r1] hv!panic+0x10"
+}
+
+test "what looks like a code may be the rest of a stamp, or take an address's first byte"
+    with scenarios {
+  lines = """
+    [cpu0 #2 r1] \u{1b}[9;0]0xa0001210
+    [cpu0 #3 r1] 0xa0001210 (1, \u{1b}[1r2]
+    [cpu0 #4 r1] 0xa0001210 \u{1b}[cpu1
+    [cpu0 #5 r1] 0xa0001210 \u{1b}[1m 2]
+    [cpu0 #6 r1] \u{1b}(0xa0001210 \u{1b}(00xa0001210
+    [cpu0 #7 r1] 0xa0001210 (1, 2] (3, \u{1b}[1m4]
+    [cpu0 #8 r1] 0xa0001210 (1, 2] 3]
+
+    """
+  printed = """
+    [cpu0 #2 r1] \u{1b}[9;0]0xa0001210 [uncertain: two lines may have run together]
+    [cpu0 #3 r1] 0xa0001210 (1, \u{1b}[1r2] [uncertain: two lines may have run together]
+    [cpu0 #4 r1] 0xa0001210 \u{1b}[cpu1 [uncertain: two lines may have run together]
+    [cpu0 #5 r1] 0xa0001210 \u{1b}[1m 2] [uncertain: two lines may have run together]
+    [cpu0 #6 r1] \u{1b}(0xa0001210 \u{1b}(0hv!panic+0x10
+    [cpu0 #7 r1] hv!panic+0x10 (1, 2] (3, \u{1b}[1m4]
+    [cpu0 #8 r1] 0xa0001210 (1, 2] 3] [uncertain: two lines may have run together]
+
+    """
+  expect run_main(demo_tables, "--start-in host", lines, boot: load_hv)
+    == CommandResult { stdout: printed }
 }
 
 type Parameter = u8 where '0' <= it <= '?'

@@ -53,12 +53,118 @@ test "a missing table or an overlapping function leaves the other names" with sc
 
 test "a console with no stamps passes through with a warning" with scenarios {
   with_tool(() => {
-    input = each("", "a\r\n\n0x1010")
+    input = each("", "a\r\n\n0x1010", "booting\r\n\npanic at 0xa0001210\n")
     expect run_command("-s store", input: input) == CommandResult {
       stdout: input,
       stderr: "crashnames: no line has a stamp, such as [cpu0 #1 r0]\n",
     }
   })
+}
+
+test "only the functions that are kept give names, and only for their table's build"
+    with scenarios {
+  contents = """
+    MODULE Linux x86_64 A11CE5 net.ko
+    INFO CODE_ID BEEF01
+    FUNC 140 80 0 straddler
+    FUNC 100 80 0 net_poll
+    FUNC 100 80 0 alias
+    PUBLIC 200 0 net_stub
+
+    """
+  lines = """
+    [cpu0 #1 r0 switch web]
+    [cpu0 #2 r1 load net.ko 0xc0000000 0x1000 beef01]
+    [cpu0 #3 r1] 0XC0000150 00000000c000017f c0000110
+    [cpu0 #4 r1] 0xc0000180 0xc0000200 0xc0001000
+    [cpu0 #5 r2 load net.ko 0xd0000000 0x1000 a11ce]
+    [cpu0 #6 r2] 0xd0000110
+
+    """
+  printed = """
+    [cpu0 #1 r0 switch web]
+    [cpu0 #2 r1 load net.ko 0xc0000000 0x1000 beef01]
+    [cpu0 #3 r1] net.ko!net_poll+0x50 net.ko!net_poll+0x7f c0000110
+    [cpu0 #4 r1] 0xc0000180 (net.ko+0x180: not in a function) 0xc0000200 (net.ko+0x200: not in a function) 0xc0001000
+    [cpu0 #5 r2 load net.ko 0xd0000000 0x1000 a11ce]
+    [cpu0 #6 r2] 0xd0000110 (net.ko+0x110: symbols are for another build)
+
+    """
+  expect run_main([contents], "", lines) == CommandResult {
+    stdout: printed,
+    stderr: "crashnames: syms/0.sym: left out 2 overlapping ranges\n",
+  }
+}
+
+test "a lost change costs only its own context's names, until a reset" with scenarios {
+  lines = """
+    [cpu2 #1 r1 switch web]
+    [cpu2 #2 r2] 0xc0000110
+    [cpu2 #3 r2] no address here
+    [cpu1 #3 r1] 0xc0000110
+    [cpu0 #4 r2 switch web] 0xc0000110
+    [cpu0 #5 r3 reset] 0xc0000110
+    [cpu0 #6 r4 load net.ko 0xc0000000 0x1000 a11ce5]
+    [cpu2 #4 r4] 0xc0000110
+
+    """
+  printed = """
+    [cpu2 #1 r1 switch web]
+    [cpu2 #2 r2] 0xc0000110 [uncertain: web's modules are unknown]
+    [cpu2 #3 r2] no address here
+    [cpu1 #3 r1] disk.ko!disk_read+0x10
+    [cpu0 #4 r2 switch web] 0xc0000110 [uncertain: web's modules are unknown]
+    [cpu0 #5 r3 reset] 0xc0000110
+    [cpu0 #6 r4 load net.ko 0xc0000000 0x1000 a11ce5]
+    [cpu2 #4 r4] net.ko!net_poll+0x10
+
+    """
+  expect run_main(demo_tables, "", lines, boot: demo_boot) == CommandResult { stdout: printed }
+}
+
+test "a module may be loaded twice, but a change that doesn't fit is a doubt" with scenarios {
+  lines = """
+    [cpu0 #1 r1 load net.ko 0xc0000000 0x1000 a11ce5]
+    [cpu0 #2 r2 load net.ko 0xc0001000 0x1000 a11ce5] 0xc0000110 0xc0001120
+    [cpu0 #3 r3 unload net.ko 0xc0000000] 0xc0000110 0xc0001120
+    [cpu0 #4 r4 load net.ko 0xc0001fff 0x1000 a11ce5] 0xc0001120
+    [cpu0 #5 r9 reset]
+    [cpu0 #6 r10 load net.ko 0xc0000000 0x1000 a11ce5]
+    [cpu0 #7 r11 unload disk.ko 0xc0000000] 0xc0000110
+
+    """
+  printed = """
+    [cpu0 #1 r1 load net.ko 0xc0000000 0x1000 a11ce5]
+    [cpu0 #2 r2 load net.ko 0xc0001000 0x1000 a11ce5] net.ko!net_poll+0x10 net.ko!net_poll+0x20
+    [cpu0 #3 r3 unload net.ko 0xc0000000] 0xc0000110 net.ko!net_poll+0x20
+    [cpu0 #4 r4 load net.ko 0xc0001fff 0x1000 a11ce5] 0xc0001120 [uncertain: web's modules are unknown]
+    [cpu0 #5 r9 reset]
+    [cpu0 #6 r10 load net.ko 0xc0000000 0x1000 a11ce5]
+    [cpu0 #7 r11 unload disk.ko 0xc0000000] 0xc0000110 [uncertain: web's modules are unknown]
+
+    """
+  expect run_main(demo_tables, "--start-in web", lines) == CommandResult { stdout: printed }
+}
+
+test "a logger's prefix and ordinary brackets cost no names, but an unknown announcement does"
+    with scenarios {
+  lines = """
+    [12:00:01] [cpu0 #1 r1 load hv 0xa0000000 0x8000 5eed01]
+    0xa0001210 log.cc:12] [cpu0 #2 r1] [cpu1] [cpufreq] [r1, #4] 0xa0001210
+    [cpu0 #3 r1]rip=0xa0001210
+    [cpu0 #4 r1 sleep] 0xa0001210
+    [cpu0 #5 r1] 0xa0001210
+    [cpu1 #1 r1] last words at 0xa000125f
+    """
+  printed = """
+    [12:00:01] [cpu0 #1 r1 load hv 0xa0000000 0x8000 5eed01]
+    0xa0001210 log.cc:12] [cpu0 #2 r1] [cpu1] [cpufreq] [r1, #4] hv!panic+0x10
+    [cpu0 #3 r1]rip=hv!panic+0x10
+    [cpu0 #4 r1 sleep] 0xa0001210
+    [cpu0 #5 r1] 0xa0001210 [uncertain: cpu0's context is unknown]
+    [cpu1 #1 r1] last words at hv!panic+0x5f
+    """
+  expect run_main(demo_tables, "--start-in host", lines) == CommandResult { stdout: printed }
 }
 
 test "an address after another processor's damaged stamp gets no name" with scenarios {
