@@ -1,11 +1,11 @@
 // These tests run the filter on lines with color codes in them.
 import server/scenarios { CommandResult }
 import ./addresses { Address }
+import ./damage
 import ./filter { Filter }
 import ./joins { joined_note }
 import ./runners { run_main }
 import ./samples { catalog_of, demo_tables, load_hv }
-import ./stamps
 
 // What the lines become after hv's load, with `--start-in host --return-after lr=`.
 fn rewritten(lines: Str, reads_places: Bool = false) -> Text? {
@@ -151,7 +151,9 @@ test "a code with no last byte ends after its parameters" (
   expect end_of_code(text, 0) == unfinished(parameters, []).size
 }
 
-fn looks_joined(text: Str) -> Bool? { stamps.find("[cpu0 #2 r1] 0x1 {text}")?.looks_joined }
+fn looks_joined(text: Str) -> Bool? {
+  damage.believed_stamp("[cpu0 #2 r1] 0x1 {text}")?.looks_joined
+}
 
 // Every text of this many parentheses, commas and square brackets.
 fn punctuation(size: Int) -> List<Text> {

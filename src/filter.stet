@@ -1,11 +1,12 @@
 // Rewrites a console's lines, one after another.
 import ./addresses { Marker }
 import ./catalog { Catalog }
+import ./damage { Stamped }
 import ./history { History }
 import ./machine { Doubt, Machine }
 import ./resolve
 import ./spans { SpanMap }
-import ./stamps { Stamp, Stamped }
+import ./stamps { Stamp }
 import ./symbols { Module }
 import ./wording
 
@@ -44,18 +45,18 @@ fn Filter.rewrite_line(edit self, line: [u8], edit output: List<u8>) {
   claim identical(@catalog, old @catalog) and @markers == old @markers
 
   // A line with no stamp passes through, and is otherwise the same as one that was lost.
-  claim if stamps.find(line) returns none {
+  claim if damage.believed_stamp(line) returns none {
     output == old output + line and identical(@machine, old @machine)
   }
 
   // Otherwise only its stamp can affect later lines, whatever text is around it.
-  claim if stamps.find(line) returns some(Stamped { stamp, .. }) {
+  claim if damage.believed_stamp(line) returns some(Stamped { stamp, .. }) {
     identical(@machine, (old @machine).after(stamp))
   }
 
   // A line gets no names if it's uncertain, or looks like two that ran together. Any other gets all
   // that its context's modules give.
-  claim if stamps.find(line) returns some(Stamped { stamp, text_start, looks_joined }) {
+  claim if damage.believed_stamp(line) returns some(Stamped { stamp, text_start, looks_joined }) {
     text = line[text_start..]
     return_starts = addresses.return_starts(text, @markers)
     match (old @machine).view_of(stamp) {
@@ -70,7 +71,7 @@ fn Filter.rewrite_line(edit self, line: [u8], edit output: List<u8>) {
   }
 
   // That's the context in which it was really printed, with the modules that it had just then.
-  claim if stamps.find(line) returns some(Stamped { stamp, .. }) {
+  claim if damage.believed_stamp(line) returns some(Stamped { stamp, .. }) {
     every history: History {
       if (old @machine).is_told_truth(history, stamp) {
         @machine.agrees_with(history)
@@ -83,7 +84,7 @@ fn Filter.rewrite_line(edit self, line: [u8], edit output: List<u8>) {
     }
   }
 
-  stamped = stamps.find(line) else {
+  stamped = damage.believed_stamp(line) else {
     output.extend(line)
     return
   }

@@ -3,7 +3,7 @@ import ./stamps
 
 pub const joined_note = " [uncertain: two lines may have run together]"
 
-fn is_stamp(inside: [u8]) -> Bool { stamps.find(concat(["[", inside, "]"])) is not none }
+fn is_stamp(inside: [u8]) -> Bool { stamps.find_whole(concat(["[", inside, "]"])) is not none }
 
 // What's left of this stamp loses the other line too, because it's still whole, or has a `]` with
 // no `[` that ends an announcement. This only relies on the code to parse a stamp that's alone.

@@ -4,8 +4,8 @@ import ./stamps
 
 // Says what's known at this stamp: a context and its modules, or what's in doubt.
 fn Machine.known_at(edit self, line: Str) -> Text {
-  stamped = stamps.find("[{line}]") else panic("the test's stamps are valid")
-  match @observe(stamped.stamp) {
+  whole = stamps.find_whole("[{line}]") else panic("the test's stamps are valid")
+  match @observe(whole.stamp) {
     :certain(context) => {
       names = @layouts[context].modules.entries.map(entry => entry.value.name)
       "{context}: {names.join(" ")}"
