@@ -27,3 +27,6 @@ pub fn end_of_code(text: [u8], start: Size) -> Int? {
     else => none
   }
 }
+
+// Says whether the `[` at this position is the one in a code's ESC `[`.
+pub fn is_sequence_bracket(text: [u8], at: Int) -> Bool { text.get(at - 1) == escape }

@@ -89,6 +89,12 @@ test "the end of an announcement, before or after a whole stamp, leaves the line
   expect believed_stamp("[cpu2 #17 r3] fault {damaged} at 0x1000") is none
 }
 
+test "a second whole stamp is always a sign of damage, so it's always looked for" {
+  before = each("", "[", "(1, ", "cpu", "\u{1b}", "\u{1b}[", "\u{1b}(")
+  second = each("[cpu1 #3 r1]", "[cpu1\t#3  r1 ]", "[cpu1 #3 r1 switch (a,b]")
+  expect believed_stamp("[cpu2 #17 r3] {before}{second}") is none
+}
+
 test "an announcement, or text with no space before it, is ordinary if nothing looks damaged" {
   expect ordinary_text_start("[cpu2 #17 r3 reset] 4, 5, 6]") == 19
   expect ordinary_text_start("[cpu2 #17 r3]{each("rip=0x1000", "\t4, 5, 6]", "4, 5, 6]")}") == 13
