@@ -1,6 +1,7 @@
-// Reads a symbol table in Breakpad's text format.
-import ./spans { Entry, Span, SpanMap }
-import ./symbols { Build, Call, CallDetails, Function, Place, SourcePath, Table }
+// Reads the records of a symbol table in Breakpad's text format. overlaps.stet settles which count.
+import ./overlaps { ListedFunction }
+import ./spans { Entry, Span }
+import ./symbols { Build, Call, CallDetails, Place, SourcePath, Table }
 
 pub table Problem | message: Str {
   no_module       | "expected MODULE OS ARCH BUILD NAME"
@@ -51,14 +52,6 @@ fn Fields.name(self) -> Str? {
   if @rest.is_empty() { none } else { @rest }
 }
 
-type DraftFunction {
-  span: Span?,  // This is none if the function has no code.
-  name: Text,
-  is_shared: Bool,
-  inline_levels: List<List<Entry<Call>>> = [],
-  source_lines: List<Entry<Place?>> = [],
-}
-
 // A table whose lines are still being read.
 type Draft {
   module: Text,
@@ -67,7 +60,7 @@ type Draft {
   listed_files: Set<Int> = Set(),  // The ids of the FILE records so far.
   files: Map<Int, SourcePath> = Map(),
   origins: Map<Int, Call> = Map(),  // None of these has a site.
-  functions: List<DraftFunction> = [],
+  functions: List<ListedFunction> = [],
 }
 
 fn Draft.from_header(line: Str, reads_places: Bool) -> Draft? {
@@ -165,7 +158,7 @@ fn Draft.add_function(edit self, edit fields: Fields) {
   name = fields.name() else fail Problem.bad_function
   span = Span.sized(start, size)
   if size > 0 and span is none { fail Problem.bad_function }
-  @functions.push(DraftFunction { span, name, is_shared })
+  @functions.push(ListedFunction { span, name, is_shared })
 }
 
 fn Draft.add_source_line(edit self, start: u64, edit fields: Fields) {
@@ -212,123 +205,9 @@ fn Draft.add_inline(edit self, edit fields: Fields) {
   }
 }
 
-// Of two entries that overlap, keeps the one that starts first, or else the one that's listed
-// first.
-fn without_overlaps<T>(take entries: List<Entry<T>>, edit overlap_count: Int) -> SpanMap<T> {
-  if spans.are_in_order(entries) { return SpanMap.of(entries) }
-
-  entries.sort_by(entry => entry.span.first)
-  var map = SpanMap<T>()
-  for entry in take entries {
-    if not map.add(entry.span, take entry.value) { overlap_count += 1 }
-  }
-
-  map
-}
-
-// Says whether the span overlaps any of these, which are in order and apart.
-fn overlaps_any(others: [Span], span: Span) -> Bool {
-  others.get(others.partition_point(other => other.last < span.first)) is some(next)
-    and next.overlaps(span)
-}
-
-// Returns the addresses of the calls that were left out, in order and apart. A call that only
-// repeats part of a kept one doesn't count, whatever its site, so that places never change a name.
-fn left_out(calls: [Entry<Call>], kept: SpanMap<Call>) -> List<Span> {
-  var dropped = List<Span>()
-  for call in calls {
-    if kept.find(call.span.first) is some(same)
-        and same.span.has(call.span.last)
-        and same.value.callee == call.value.callee {
-      continue
-    }
-
-    dropped.push(call.span)
-  }
-
-  spans.union(dropped)
-}
-
-data Nested {
-  levels: List<SpanMap<Call>> = [],
-  left_out: List<Span> = [],  // Where a call was left out, at any depth.
-}
-
-// Where a call is left out, the deeper ones go too, or they could be listed under the wrong caller.
-fn nest(levels: [List<Entry<Call>>], edit overlap_count: Int) -> Nested {
-  var nested = Nested {}, disputed = List<Span>()
-  for calls in levels {
-    var undisputed = List<Entry<Call>>()
-    for call in calls {
-      if overlaps_any(disputed, call.span) { overlap_count += 1 } else { undisputed.push(call) }
-    }
-
-    kept = without_overlaps(undisputed, edit overlap_count)
-    disputed = if kept.entries.size == calls.size { [] } else { left_out(calls, kept) }
-    nested.levels.push(kept)
-    nested.left_out.extend(disputed)
-  }
-
-  nested
-}
-
-// Returns the addresses that are in a call that won't be printed, in order and apart. It was left
-// out, or it has no caller there.
-fn Nested.unlisted(self) -> List<Span> {
-  var unlisted = copy @left_out
-  for depth in 1..@levels.size {
-    callers = @levels[depth - 1].entries.map(call => call.span)
-    for call in @levels[depth].entries { unlisted.append(call.span.without(callers)) }
-  }
-
-  spans.union(unlisted)
-}
-
-// A line record gives a place in the innermost function, so it's only used where that's printed.
-// Tables are compared by the result, so it doesn't show how the records were split, or what they
-// say outside their function.
-fn known_places(function: Span, source_lines: SpanMap<Place?>, calls: Nested) -> SpanMap<Place> {
-  unlisted = calls.unlisted()
-  var runs = List<Entry<Place>>()
-  for record in source_lines.entries {
-    place = record.value else continue
-    inside = record.span.intersection(function) else continue
-    for part in inside.without(unlisted) {
-      if edit runs.last() is some(run) and run.span.is_just_before(part) and run.value == place {
-        run.span.last = part.last
-      } else {
-        runs.push(Entry { span: part, value: place })
-      }
-    }
-  }
-
-  var places = SpanMap<Place>()
-  for run in take runs { _ = places.add(run.span, take run.value) }
-  places
-}
-
 fn Draft.finish(take self) -> Parsed {
-  var entries = List<Entry<Function>>(), overlap_count = 0
-  for function in take @functions {
-    span = function.span else continue
-    calls = nest(function.inline_levels, edit overlap_count)
-    var places = SpanMap<Place>()
-    if not function.source_lines.is_empty() {
-      source_lines = without_overlaps(function.source_lines, edit overlap_count)
-      places = known_places(span, source_lines, calls)
-    }
-
-    value = Function {
-      name: function.name,
-      is_shared: function.is_shared,
-      inline_levels: calls.levels,
-      places,
-    }
-
-    entries.push(Entry { span, value })
-  }
-
-  functions = without_overlaps(entries, edit overlap_count)
+  var overlap_count = 0
+  functions = overlaps.settle(take @functions, edit overlap_count)
   Parsed { symbols: Table { module: @module, builds: @builds, functions }, overlap_count }
 }
 
