@@ -1,7 +1,7 @@
 // Reads the records of a symbol table in Breakpad's text format. overlaps.stet settles which count.
 import ./overlaps { ListedFunction }
 import ./spans { Entry, Span }
-import ./symbols { Build, Call, CallDetails, Place, SourcePath, Table }
+import ./symbols { Build, Call, CallDetails, Module, Place, SourcePath, Table }
 
 pub table Problem | message: Str {
   no_module       | "expected MODULE OS ARCH BUILD NAME"
@@ -34,8 +34,13 @@ fn first_word_size(record: [u8]) -> Int {
   size
 }
 
+// Says whether a word ends just before this, which is the rest of a line.
+fn ends_word(rest: [u8]) -> Bool { rest.first() == ' ' or rest.all(byte => byte.is_space()) }
+
 // The fields of a record that haven't been read yet. A name comes last, and may contain spaces.
 type Fields { rest: Str }
+
+fn Fields.of(bytes: [u8]) -> Fields { Fields { rest: bytes.utf8() else fail Problem.not_utf8 } }
 
 fn Fields.word(edit self) -> Str {
   end = first_word_size(@rest)
@@ -52,48 +57,16 @@ fn Fields.name(self) -> Str? {
   if @rest.is_empty() { none } else { @rest }
 }
 
-// A table whose lines are still being read.
-type Draft {
-  module: Text,
-  builds: List<Build>,
-  reads_places: Bool,
-  listed_files: Set<Int> = Set(),  // The ids of the FILE records so far.
-  files: Map<Int, SourcePath> = Map(),
-  origins: Map<Int, Call> = Map(),  // None of these has a site.
-  functions: List<ListedFunction> = [],
+// A table's FILE records. They're read ahead, since one may come after the records that use it.
+type SourceFiles {
+  paths: Map<Int, SourcePath> = Map(),
+  // The first of them that's malformed or repeats an id. It's only refused in its turn, so that a
+  // table's first mistake is the one reported.
+  bad_line_number: Int? = none,
 }
 
-fn Draft.from_header(line: Str, reads_places: Bool) -> Draft? {
-  var fields = Fields { rest: try line.strip_prefix("MODULE ") }
-  _system = fields.word()
-  _architecture = fields.word()
-  build = try Build.parse(fields.word())
-  Draft { module: try fields.name(), builds: [build], reads_places }
-}
-
-const hex_digits = ascii_set("0123456789abcdefABCDEF")
-const max_address_digits = 16
-
-// Most of a table is line records. This spots the usual ones, whose START is sure to be valid.
-fn is_plain_line_record(line: [u8]) -> Bool {
-  digit_count = line.skip(0, hex_digits)
-  1 <= digit_count <= max_address_digits and line.get(digit_count) == ' ' and line.is_ascii()
-}
-
-// Only the records that are read as text have to be UTF-8.
-fn Draft.add_line(edit self, bytes: [u8]) {
-  if not @reads_places and is_plain_line_record(bytes) { return }
-
-  record = bytes.trim_end()
-  if record.is_empty() { return }
-
-  match record[..first_word_size(record)] {
-    // A PUBLIC symbol has no size, so nothing says that an address after it isn't in a gap.
-    "PUBLIC" | "STACK" => {}
-    "INFO" if record.split(' ').get(1) != "CODE_ID" => {}
-    "FILE" => if @reads_places { @check_file(bytes) }
-    else => @add_record(record.utf8() else fail Problem.not_utf8)
-  }
+fn is_file_record(line: [u8]) -> Bool {
+  line.strip_prefix("FILE") is some(rest) and ends_word(rest)
 }
 
 // The line isn't trimmed, since a path may end in a space.
@@ -104,52 +77,88 @@ fn parse_file(line: [u8]) -> (Int, [u8])? {
   (try id.parse_digits(10), path)
 }
 
-// These are read ahead, since a FILE record may come after the records that use it.
-fn source_paths(contents: [u8]) -> Map<Int, SourcePath> {
+fn SourceFiles.read(contents: [u8]) -> SourceFiles {
   var paths = Map<Int, SourcePath>()
-  for line in contents.split('\n') {
-    if parse_file(line) is some((id, path)) { paths[id] = Frozen.of(copy path) }
+  for index, line in contents.split('\n') {
+    if not is_file_record(line) { continue }
+    if parse_file(line) is some((id, path)) and not paths.has(id) {
+      paths[id] = Frozen.of(copy path)
+    } else {
+      return SourceFiles { paths, bad_line_number: index + 1 }
+    }
   }
 
-  paths
-}
-
-// A FILE record is only refused in its turn, so that a table's first mistake is the one reported.
-fn Draft.check_file(edit self, line: [u8]) {
-  (id, _) = parse_file(line) else fail Problem.bad_file
-  if @listed_files.has(id) { fail Problem.bad_file }
-  @listed_files.add(id)
+  SourceFiles { paths }
 }
 
 // Reads a record's LINE and FILE. Returns none if the place is unknown.
-fn Draft.place(self, line_field: Str, file_field: Str, if_malformed: Problem) -> Place? {
+fn SourceFiles.place(self, line_field: Str, file_field: Str, if_malformed: Problem) -> Place? {
   line = line_field.parse_digits(10) else fail if_malformed
   if file_field == "-1" { return none }
   file = file_field.parse_digits(10) else fail if_malformed
   if line == 0 { return none }
-  Place { path: try @files.get(file), line }
+  Place { path: try @paths.get(file), line }
 }
 
-fn Draft.add_record(edit self, line: Str) {
-  var fields = Fields { rest: line }
-  match fields.word() {
-    "FUNC" => @add_function(edit fields)
-    "INLINE_ORIGIN" => @add_origin(edit fields)
-    "INLINE" => @add_inline(edit fields)
-    "INFO" => {
-      _code_id_label = fields.word()
-      @builds.push_unique(Build.parse(fields.word()) else fail Problem.bad_code_id)
-    }
+// A table whose lines are still being read.
+type Draft {
+  module: Text,
+  builds: List<Build>,
+  files: SourceFiles?,  // This is none if places aren't read, so none can be read by mistake.
+  origins: Map<Int, Call> = Map(),  // None of these has a site.
+  functions: List<ListedFunction> = [],
+}
+
+fn parse_header(line: [u8]) -> Module {
+  var fields = Fields.of(line.trim_end())
+  if fields.word() != "MODULE" { fail Problem.no_module }
+  _system = fields.word()
+  _architecture = fields.word()
+  build = Build.parse(fields.word()) else fail Problem.no_module
+  Module { name: fields.name() else fail Problem.no_module, build }
+}
+
+const hex_digits = ascii_set("0123456789abcdefABCDEF")
+const max_address_digits = 16
+
+// A line record is one that starts with a valid START. Most of a table is those, so this only works
+// out the number if it might not fit.
+fn is_line_record(line: [u8]) -> Bool {
+  size = line.skip(0, hex_digits)
+  size > 0
+    and ends_word(line[size..])
+    and (size <= max_address_digits or line[..size].parse_digits_u64(16) is not none)
+}
+
+// Only the records that are read as text have to be UTF-8.
+fn Draft.add_line(edit self, line: [u8], line_number: Int) {
+  if is_line_record(line) { return @add_source_line(line) }
+
+  record = line.trim_end()
+  if record.is_empty() { return }
+
+  size = first_word_size(record)
+  rest = if size < record.size { record[size + 1..] } else { "" }
+  match record[..size] {
+    // A PUBLIC symbol has no size, so nothing says that an address after it isn't in a gap.
+    "PUBLIC" | "STACK" => {}
+    "FILE" => if @files?.bad_line_number == line_number { fail Problem.bad_file }
+    "FUNC" => @add_function(Fields.of(rest))
+    "INLINE" => @add_inline(Fields.of(rest))
+    "INLINE_ORIGIN" => @add_origin(Fields.of(rest))
+    "INFO" => if rest.cut(' ').0 == "CODE_ID" { @add_code_id(Fields.of(rest)) }
+    _ if record.utf8() is none => fail Problem.not_utf8
     "MODULE" => fail Problem.second_module
-    // A record that starts with an address gives a source line.
-    word => {
-      start = word.bytes.parse_digits_u64(16) else fail Problem.unknown_record
-      if @reads_places { @add_source_line(start, edit fields) }
-    }
+    else => fail Problem.unknown_record
   }
 }
 
-fn Draft.add_function(edit self, edit fields: Fields) {
+fn Draft.add_code_id(edit self, take fields: Fields) {
+  _label = fields.word()
+  @builds.push_unique(Build.parse(fields.word()) else fail Problem.bad_code_id)
+}
+
+fn Draft.add_function(edit self, take fields: Fields) {
   is_shared = fields.rest.starts_with("m ")
   if is_shared { _ = fields.word() }
   start = fields.hex() else fail Problem.bad_function
@@ -161,10 +170,18 @@ fn Draft.add_function(edit self, edit fields: Fields) {
   @functions.push(ListedFunction { span, name, is_shared })
 }
 
-fn Draft.add_source_line(edit self, start: u64, edit fields: Fields) {
+fn Draft.add_source_line(edit self, line: [u8]) {
+  files = @files else {
+    // It has to be UTF-8 all the same. Nearly all are ASCII, which is quicker to test.
+    if not line.is_ascii() and line.utf8() is none { fail Problem.not_utf8 }
+    return
+  }
+
+  var fields = Fields.of(line.trim_end())
+  start = fields.hex() else fail Problem.bad_source_line
   size = fields.hex() else fail Problem.bad_source_line
-  line = fields.word()
-  place = @place(line, fields.rest, :bad_source_line)
+  line_field = fields.word()
+  place = files.place(line_field, fields.rest, :bad_source_line)
   edit function = @functions.last() else fail Problem.no_function
   if size > 0 {
     span = Span.sized(start, size) else fail Problem.bad_source_line
@@ -172,7 +189,7 @@ fn Draft.add_source_line(edit self, start: u64, edit fields: Fields) {
   }
 }
 
-fn Draft.add_origin(edit self, edit fields: Fields) {
+fn Draft.add_origin(edit self, take fields: Fields) {
   id = fields.decimal() else fail Problem.bad_origin
   name = fields.name() else fail Problem.bad_origin
   if @origins.has(id) { fail Problem.bad_origin }
@@ -181,11 +198,11 @@ fn Draft.add_origin(edit self, edit fields: Fields) {
 
 // Some tools list a function's inlined calls as a tree and others by depth, so only the depth and
 // the addresses say which call is inside which.
-fn Draft.add_inline(edit self, edit fields: Fields) {
+fn Draft.add_inline(edit self, take fields: Fields) {
   depth = fields.decimal() else fail Problem.bad_inline
   line = fields.word()
   file = fields.word()
-  site = if @reads_places { @place(line, file, :bad_inline) } else { none }
+  site = @files?.place(line, file, :bad_inline)
   origin = fields.decimal() else fail Problem.bad_inline
   var call = @origins.get(origin) else fail Problem.unknown_origin
   if site is not none { call = Frozen.of(CallDetails { callee: call.callee, site }) }
@@ -216,23 +233,22 @@ pub fn parse(contents: [u8], reads_places: Bool = false) -> Parsed {
   // A table that ends partway through a line never gives a name.
   claim if succeeds { contents.last() == '\n' }
 
-  var draft: Draft? = none, line_number = 0, rest = contents
+  if contents.is_empty() { fail BadTable { line_number: 1, problem: :no_module } }
+  (header, some(records)) = contents.cut('\n')
+    else fail BadTable { line_number: 1, problem: :cut_short }
+  module = parse_header(header) catch problem { fail BadTable { line_number: 1, problem } }
+  files = if reads_places { SourceFiles.read(contents) } else { none }
+
+  var draft = Draft { module: module.name, builds: [module.build], files }
+  var line_number = 1, rest = records
   while not rest.is_empty() {
-    invariant contents.is_empty() or contents.last() == (rest.last() else '\n')
+    invariant contents.last() == (rest.last() else '\n')
 
     line_number += 1
-    (bytes, some(next)) = rest.cut('\n') else fail BadTable { line_number, problem: :cut_short }
+    (line, some(next)) = rest.cut('\n') else fail BadTable { line_number, problem: :cut_short }
+    draft.add_line(line, line_number) catch problem { fail BadTable { line_number, problem } }
     rest = next
-    if edit draft is some(started) {
-      started.add_line(bytes) catch problem { fail BadTable { line_number, problem } }
-    } else {
-      line = bytes.trim_end().utf8() else fail BadTable { line_number, problem: :not_utf8 }
-      var started = Draft.from_header(line, reads_places) else break
-      if reads_places { started.files = source_paths(contents) }
-      draft = started
-    }
   }
 
-  whole = take draft else fail BadTable { line_number: 1, problem: :no_module }
-  whole.finish()
+  draft.finish()
 }

@@ -359,6 +359,12 @@ test "a table's first mistake is reported, though its FILE records are read ahea
   }
 }
 
+test "a bad FILE is reported in its turn, and only a record named FILE is one" {
+  contents = header + "FILE 0 a.c\n{each("FILE 0 b.c", "FILE\t")}\nFUNC 0\nFILE\n"
+  expect refusal(contents, reads_places: true) == BadTable { line_number: 3, problem: :bad_file }
+  expect problem_in(each("FILES 0 a.c", "FILE\t0 a.c"), reads_places: true) == :unknown_record
+}
+
 test "a line record needs a START that fits and has to be UTF-8, even if places aren't read" {
   expect problem_in(each("ffffffffffffffff 1 5 0", "0ffffffffffffffff 1 5 0", "FACE é")) is none
   expect problem_in(each("10000000000000000 1 5 0", " 0 8 5 0", "0x0 8 5 0", "0\t8 5 0"))
