@@ -27,6 +27,23 @@ fn parse(word: [u8]) -> u64? {
   if word.size == 16 { word.parse_digits_u64(16) } else { none }
 }
 
+type TokenKind = word | color_code | other_byte
+data Token { kind: TokenKind, end: Int }
+
+// Text is read a token at a time, so that nothing is found partway through a word or a color code,
+// and a code's last byte, such as a color's m, isn't part of the word after it.
+fn token_at(text: [u8], start: Size) -> Token {
+  require start < text.size
+  claim start < result.end <= text.size
+
+  if word_bytes.has(text[start]) {
+    return Token { kind: :word, end: text.skip(start, word_bytes) }
+  }
+
+  if colors.end_of_code(text, start) is some(end) { return Token { kind: :color_code, end } }
+  Token { kind: :other_byte, end: start + 1 }
+}
+
 // Returns the first word at or after `from` that's an address.
 pub fn find(text: [u8], from: Int) -> Address? {
   require 0 <= from <= text.size
@@ -37,20 +54,28 @@ pub fn find(text: [u8], from: Int) -> Address? {
       and spells(text[address.start..address.end], address.value)
   }
 
-  var at = from
-  while at < text.size {
-    if word_bytes.has(text[at]) {
-      start = at
-      at = text.skip(start, word_bytes)
-      if parse(text[start..at]) is some(value) { return Address { value, start, end: at } }
-    } else if colors.end_of_code(text, at) is some(end) {
-      at = end  // A code's last byte, such as a color's m, isn't part of the word after it.
-    } else {
-      at += 1
+  var start = from
+  while start < text.size {
+    Token { kind, end } = token_at(text, start)
+    if kind == :word and parse(text[start..end]) is some(value) {
+      return Address { value, start, end }
     }
+
+    start = end
   }
 
   none
+}
+
+// A marker's mark carries past color codes, separators and return addresses, and nothing else.
+fn carries_mark(kind: TokenKind, token: [u8]) -> Bool {
+  require not token.is_empty()
+
+  match kind {
+    :color_code => true
+    :other_byte => separators.has(token[0])
+    :word => parse(token) is not none
+  }
 }
 
 // Returns where each of the text's return addresses starts.
@@ -60,27 +85,21 @@ pub fn return_starts(text: [u8], markers: [Marker]) -> Set<Int> {
   var starts = Set<Int>()
   if markers.is_empty() { return starts }
 
-  // For each position, whether an address there would be a return address. Words and terminal codes
-  // are stepped over whole, so a marker that starts or ends inside one has no effect.
-  var is_marked = List.filled(text.size + 1, false), at = 0
-  while at < text.size {
-    start = at
+  // For each position, whether an address there would be a return address. Only a token's start is
+  // looked at, so a marker that starts or ends inside a word or a color code has no effect.
+  var is_marked = List.filled(text.size + 1, false), start = 0
+  while start < text.size {
     for marker in markers {
       if text[start..].starts_with(marker) { is_marked[start + marker.size] = true }
     }
 
-    if word_bytes.has(text[start]) {
-      at = text.skip(start, word_bytes)
-      if not is_marked[start] or parse(text[start..at]) is none { continue }
-      starts.add(start)
-    } else if colors.end_of_code(text, start) is some(end) {
-      at = end
-    } else {
-      at += 1
-      if not separators.has(text[start]) { continue }
+    Token { kind, end } = token_at(text, start)
+    if is_marked[start] and carries_mark(kind, text[start..end]) {
+      is_marked[end] = true
+      if kind == :word { starts.add(start) }  // The only words that carry a mark are addresses.
     }
 
-    if is_marked[start] { is_marked[at] = true }
+    start = end
   }
 
   starts
