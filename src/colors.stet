@@ -29,4 +29,4 @@ pub fn end_of_code(text: [u8], start: Size) -> Int? {
 }
 
 // Says whether the `[` at this position is the one in a code's ESC `[`.
-pub fn is_sequence_bracket(text: [u8], at: Int) -> Bool { text.get(at - 1) == escape }
+pub fn is_sequence_bracket(text: [u8], at: Size) -> Bool { text.get(at - 1) == escape }

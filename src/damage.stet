@@ -147,6 +147,8 @@ fn stray_bracket_counts(through_stamp: [u8], text: [u8]) -> Bool {
 // Returns the strongest sign that counts. The two sides of the stamp are judged apart, and a stray
 // `]` never counts in a logger's prefix.
 fn sign_around(line: [u8], whole: Whole) -> Sign {
+  require 0 <= whole.start <= whole.end <= line.size
+
   text = line[whole.end..]
   before = strongest_sign(line[..whole.start])
   after = strongest_sign(text)

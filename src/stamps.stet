@@ -68,6 +68,8 @@ pub data Whole { stamp: Stamp, start: Int, end: Int }
 
 // Finds the first whole stamp, whatever is around it.
 pub fn find_whole(line: [u8]) -> Whole? {
+  claim if result is some(whole) { 0 <= whole.start < whole.end <= line.size }
+
   var from = 0
   while line[from..].find_bytes("[cpu") is some(distance) {
     open = from + distance
