@@ -1,5 +1,5 @@
 import ./catalog { Conflict }
-import ./filter { Filter }
+import ./runners { filter_of, run_filter }
 import ./samples { catalog_of }
 
 const header = "MODULE Linux x86_64 AB12 net.ko\n"
@@ -447,10 +447,8 @@ test "a name is marked as shared just when the FUNC that gave it has an m" (
     if functions[index].has_m { expected.add(" (shared code)") }
   }
 
-  var filter = Filter.new(catalog_of([table_of(functions)], reads_places), start_context: "host")
-  var output = List<u8>()
-  filter.rewrite(line, edit output)
-  expect output.utf8() == expected
+  filter = filter_of([table_of(functions)], reads_places, start_context: "host")
+  expect run_filter(filter, line).utf8() == expected
 }
 
 test "tables that disagree on whether a function is shared differ just when it's kept" (

@@ -2,17 +2,14 @@
 import server/scenarios { CommandResult }
 import ./addresses { Address }
 import ./damage
-import ./filter { Filter }
 import ./joins { joined_note }
-import ./runners { run_main }
-import ./samples { catalog_of, demo_tables, load_hv }
+import ./runners { filter_of, run_filter, run_main }
+import ./samples { demo_tables, load_hv }
 
 // What the lines become after hv's load, with `--start-in host --return-after lr=`.
 fn rewritten(lines: Str, reads_places: Bool = false) -> Text? {
-  catalog = catalog_of(demo_tables, reads_places)
-  var filter = Filter.new(catalog, [copy "lr=".bytes], "host"), output = List<u8>()
-  filter.rewrite(load_hv + lines, edit output)
-  output.utf8()?.strip_prefix(load_hv)
+  filter = filter_of(demo_tables, reads_places, markers: ["lr="], start_context: "host")
+  run_filter(filter, lines, boot: load_hv).into_text()
 }
 
 test "xterm's and tmux's color resets hide no address or return address" {

@@ -1,46 +1,38 @@
 import ./joins { joined_note, loses_both }
-import ./samples { catalog_of, disk_table, net_table, small_boot }
+import ./runners { after_small_boot, filter_of, run_filter }
+import ./samples { disk_table, small_boot, small_tables }
 
-fn rewritten(console: [u8]) -> List<u8> {
-  var filter = Filter.new(catalog_of([net_table, disk_table])), output = List<u8>()
-  filter.rewrite(console, edit output)
-  output
-}
-
-fn after_boot(lines: Str) -> Text? {
-  rewritten(small_boot + lines).utf8()?.strip_prefix(small_boot)
-}
-
-expect after_boot("[cpu0 #3 r1] 0x1010 0x5 (0x1041)\n[cpu1 #3 r1] 0x1010")
+expect after_small_boot("[cpu0 #3 r1] 0x1010 0x5 (0x1041)\n[cpu1 #3 r1] 0x1010")
   == "[cpu0 #3 r1] net!poll+0x0 0x5 (net!send+0x1)\n[cpu1 #3 r1] disk!seek+0x10"
 
 test "text after an announcement is read once that has taken effect" {
-  expect after_boot("[cpu0 #3 r1 switch b] 0x1010") == "[cpu0 #3 r1 switch b] disk!seek+0x10"
+  expect after_small_boot("[cpu0 #3 r1 switch b] 0x1010") == "[cpu0 #3 r1 switch b] disk!seek+0x10"
   unload = "[cpu0 #3 r2 unload net 0x1000] 0x1010"
-  expect after_boot(unload) == unload
+  expect after_small_boot(unload) == unload
 }
 
 test "an address with no stamp before it is left alone" {
   line = each("0x1010", "0x1010 [cpu0 #3 r1]", "[cpu0 #3 r1] 0x1010 [cpu1 #3 r1] 0x1010")
-  expect after_boot(line) == line
+  expect after_small_boot(line) == line
 }
 
 test "an uncertain line is marked if it has an address or an announcement" {
-  expect after_boot("[cpu0 #4 r1] 0x1010 0x1011\r\n[cpu0 #5 r1] hello\r\n")
+  expect after_small_boot("[cpu0 #4 r1] 0x1010 0x1011\r\n[cpu0 #5 r1] hello\r\n")
     == "[cpu0 #4 r1] 0x1010 0x1011 [uncertain: cpu0's context is unknown]\r\n[cpu0 #5 r1] hello\r\n"
-  expect after_boot("[cpu0 #4 r2 switch b]")
+  expect after_small_boot("[cpu0 #4 r2 switch b]")
     == "[cpu0 #4 r2 switch b] [uncertain: b's modules are unknown]"
 }
 
 test "any bytes with no stamp pass through" (console: List<u8>) {
-  expect rewritten(console) == console
+  expect run_filter(filter_of(small_tables), console) == console
 }
 
 test "a damaged console keeps all of its lines" (position: u16, new_byte: u8?) {
   var console = concat([small_boot, "[cpu0 #3 r1] 0x101a\n[cpu0 #4 r2 unload net 0x1000]\n"])
   at = Int(position) % console.size
   if new_byte is some(byte) { console[at] = byte } else { _ = console.remove(at) }
-  expect rewritten(console).split('\n').count() == console.split('\n').count()
+  expect run_filter(filter_of(small_tables), console).split('\n').count()
+    == console.split('\n').count()
 }
 
 // Runs cpu1's line, with this for its stamp, together with one of cpu0's. Their guests have
@@ -55,13 +47,12 @@ fn expect_no_names(stamp: [u8]) {
   }
 
   for line in [concat([whole, " ", other]), concat([other, " ", whole])] {
-    expect rewritten(concat([small_boot, line, " \n[cpu0 #4 r1] 0x1010\n[cpu1 #4 r1] 0x1010"]))
-      == concat([
-        small_boot,
-        line,
-        "{note} \n[cpu0 #4 r1] {next}",
-        "\n[cpu1 #4 r1] 0x1010 [uncertain: cpu1's context is unknown]",
-      ])
+    lines = concat([line, " \n[cpu0 #4 r1] 0x1010\n[cpu1 #4 r1] 0x1010"])
+    expect run_filter(filter_of(small_tables), lines, boot: small_boot) == concat([
+      line,
+      "{note} \n[cpu0 #4 r1] {next}",
+      "\n[cpu1 #4 r1] 0x1010 [uncertain: cpu1's context is unknown]",
+    ])
   }
 }
 
@@ -101,8 +92,9 @@ test "a burst of lost bytes gives no names, if it leaves any of the next line's 
           or loses_both(rest)
           or loses_both(rest.replace("\u{1b}[", " "))  // A color code opens no bracket.
         note = if is_lost or addresses.find(rest, 0) is none { "" } else { joined_note }
-        console = concat([small_boot, "[cpu0 #3 r1]", rest])
-        expect rewritten(console).utf8() == concat([console, note]).utf8()
+        line = concat(["[cpu0 #3 r1]", rest])
+        expect run_filter(filter_of(small_tables), line, boot: small_boot).utf8()
+          == concat([line, note]).utf8()
       }
     }
   }
@@ -118,7 +110,7 @@ table Ending | text: Str {
 test "lines keep their order and their ends, however they're batched" (
   lines: List<(Ending, Bool)>,
 ) {
-  var filter = Filter.new(catalog_of([net_table, disk_table])), output = List<u8>()
+  var filter = filter_of(small_tables), output = List<u8>()
   var batch = Text(small_boot), expected = Text(small_boot)
   for index, (ending, ends_batch) in lines {
     stamp = "[cpu1 #{index + 3} r1]"
@@ -137,13 +129,13 @@ test "lines keep their order and their ends, however they're batched" (
 
 test "an assertion with nested brackets costs no names" {
   assertion = "[cpu0 #3 r1] ASSERT(vmcs[cpu_map[i]]) at"
-  expect after_boot("{assertion} 0x1010\n[cpu0 #4 r1] 0x1041")
+  expect after_small_boot("{assertion} 0x1010\n[cpu0 #4 r1] 0x1041")
     == "{assertion} net!poll+0x0\n[cpu0 #4 r1] net!send+0x1"
 }
 
 test "an address after the last two bytes of another processor's stamp gets no name" {
   garbled = "[cpu0 #3 r1] fault 1] at 0x1010"
-  expect after_boot(garbled) == garbled + joined_note
+  expect after_small_boot(garbled) == garbled + joined_note
 }
 
 // Parts of ordinary text and of stamps. No mix of them has a whole stamp, or an announcement that's
@@ -164,7 +156,9 @@ table Scrap    | text: Str {
 fn text_of(scraps: [Scrap]) -> Text { scraps.map(scrap => scrap.text).join("") }
 
 // What the lines in `rest` get, when they come after this line.
-fn after_line(line: Str, rest: Str) -> Text? { (try after_boot("{line}\n{rest}")).cut('\n').1 }
+fn after_line(line: Str, rest: Str) -> Text? {
+  (try after_small_boot("{line}\n{rest}")).cut('\n').1
+}
 
 test "the text around a whole stamp changes no other line" (
   before: List<Scrap>,
@@ -194,7 +188,7 @@ test "a stamp that may have been split, or is one of two, is lost whatever text 
     "[cpu0 #3 r1] {closed}[cpu1 #3 r1]",
   ] {
     line = text_of(before) + middle + text_of(after)
-    expect after_boot(line) == line
+    expect after_small_boot(line) == line
     expect after_line(line, "[cpu0 #4 r1] 0x1010\n[cpu1 #3 r1] 0x1010")
       == "[cpu0 #4 r1] 0x1010 [uncertain: cpu0's context is unknown]\n[cpu1 #3 r1] disk!seek+0x10"
   }
@@ -227,9 +221,7 @@ test "a path is printed byte for byte" (bytes: List<u8>) {
   middle = bytes.filter(byte => byte != '\n')
   path = concat([each("", " "), middle, [u8(0xe3)], each("", " \t")])
   contents = concat([disk_table, "INLINE_ORIGIN 0 g\nINLINE 0 7 3 0 0 8\nFILE 3 ", path])
-  catalog = catalog_of([concat([contents, each("\n", "\r\n")])], reads_places: true)
-  var filter = Filter.new(catalog), output = List<u8>()
-  filter.rewrite(small_boot + "[cpu1 #3 r1] 0x1000", edit output)
-  expect output
-    == concat([small_boot, "[cpu1 #3 r1] disk!seek+0x0 (g inlined in seek at ", path, ":7)"])
+  filter = filter_of([concat([contents, each("\n", "\r\n")])], reads_places: true)
+  expect run_filter(filter, "[cpu1 #3 r1] 0x1000", boot: small_boot)
+    == concat(["[cpu1 #3 r1] disk!seek+0x0 (g inlined in seek at ", path, ":7)"])
 }

@@ -2,16 +2,15 @@
 // lost. It works out each expected line from README.md's rules, and only uses the filter's code to
 // tell whether a damaged stamp still parses.
 import random
-import ./filter { Filter }
 import ./joins { joined_note, loses_both }
-import ./samples { catalog_of }
+import ./runners { feed, filter_of }
 
 // Each slot can hold one module, and every context uses the same slots.
 const slot_count = 3
 const slot_size = 0x10
 
 // A module's one function covers offsets 4 to 11, and there's no table for build 3.
-const tables: List<Text> = [
+const tables: List<[u8]> = [
   "MODULE Linux x86_64 0 net\nFUNC 4 8 0 net_v0\n",
   "MODULE Linux x86_64 1 net\nFUNC 4 8 0 net_v1\n",
   "MODULE Linux x86_64 2 net\nFUNC 4 8 0 net_v2\n",
@@ -103,12 +102,6 @@ fn random_action(edit rng: random.Rng) -> Action {
   }
 }
 
-fn Filter.rewritten(edit self, line: [u8]) -> List<u8> {
-  var output = List<u8>()
-  @rewrite(line, edit output)
-  output
-}
-
 // Loses or changes one byte.
 fn damaged(edit rng: random.Rng, stamp: Str) -> List<u8> {
   var bytes = copy stamp.bytes
@@ -142,9 +135,8 @@ test "whichever lines are lost, each line is named truly or marked as uncertain"
   loss_percent = each(0, 3, 30)
   restart_percent = each(0, 2)
   is_start_known = each(false, true)
-  catalog = catalog_of(tables.map(contents => contents.bytes))
   var rng = random.new(seed)
-  var filter = Filter.new(catalog, start_context: if is_start_known { "g0" } else { none })
+  var filter = filter_of(tables, start_context: if is_start_known { "g0" } else { none })
   var hypervisor = Hypervisor.new(is_start_known)
   for _ in 0..300 {
     cpu_id = rng.below(3)
@@ -160,13 +152,13 @@ test "whichever lines are lost, each line is named truly or marked as uncertain"
     address = rng.below((slot_count + 1) * slot_size)
     text = " 0x{address.hex(1)}"
     if not is_lost {
-      expect filter.rewritten(stamp + text).utf8()
+      expect feed(edit filter, stamp + text).utf8()
         == "{stamp} {hypervisor.expected_text(cpu_id, address)}"
     }
 
     if rng.below(200) < loss_percent {
       (garbled, note) = hypervisor.print_joined(edit rng, text)
-      expect filter.rewritten(garbled) == concat([garbled, note])
+      expect feed(edit filter, garbled) == concat([garbled, note])
     }
   }
 }

@@ -15,6 +15,7 @@ pub const net_table = """
   """
 
 pub const disk_table = "MODULE Linux x86_64 BB disk\nFUNC 0 80 0 seek\n"
+pub const small_tables: List<[u8]> = [net_table, disk_table]
 
 // Guests a and b have the two small modules above at the same address.
 pub const small_boot = """
