@@ -1,11 +1,11 @@
+import ./runners { returns }
+
 fn first(text: Str) -> u64? { find(text, 0)?.value }
 
 expect find("rip=0x1F, rsp=0x20", 0) == Address { value: 0x1f, start: 4, end: 8 }
 expect find("rip=0x1F, rsp=0x20", 8) == Address { value: 0x20, start: 14, end: 18 }
 expect first("RIP: 0010:[<ffffffff81000010>]") == 0xffff_ffff_8100_0010
 expect first("0XFFFFFFFFFFFFFFFF") == u64.max_value()
-expect first("\u{1b}[1;31m0x10\u{1b}[0m") == 0x10
-expect first("\u{1b}[38:5:196m0x10") == 0x10
 
 test "an address is a whole word that fits in 64 bits" {
   word = each("0x", "0x10g", "a0x10", "irq_0x10", "0x10000000000000000", "deadbeef", "\u{1b}[")
@@ -50,22 +50,6 @@ test "each address in a line is found, and nothing else" (parts: List<(Word, Sep
   expect find(text, at) is none
 }
 
-// These ranges are ECMA-48's.
-type Parameter = u8 where 0x30 <= it <= 0x3f
-type Final = u8 where 0x40 <= it <= 0x7e
-
-test "an address is found after a terminal code" (parameters: List<Parameter>, final: Final) {
-  code = concat(["\u{1b}[", parameters.map(byte => u8(byte)), [u8(final)]])
-  expect find(concat([code, "0x10"]), 0)
-    == Address { value: 0x10, start: code.size, end: code.size + 4 }
-}
-
-// Returns the values of the text's return addresses.
-fn returns(text: Str, markers: [Str]) -> List<u64> {
-  starts = return_starts(text, markers.map(marker => copy marker.bytes))
-  starts.keys().filter_map(start => find(text, start)?.value)
-}
-
 expect returns("0x1 bt: 0x2,\t0x0 , 0x3 sp 0x4 lr=0x5; 0x6", ["lr=", "bt:"]) == [2, 0, 3, 5]
 expect returns("elr=0x1 _lr=0x2 LR=0x3 lr=none 0x4 (lr=0x5)", ["lr="]) == [5]
 expect returns("ip[<0x1>] [<0x2>] 0x3", ["[<"]) == [1, 2]
@@ -77,13 +61,6 @@ test "a marker may hold separators or an address, or overlap another" {
   expect returns("0x9:0x2 0x8:0x1", ["0x8:"]) == [1]
   expect returns("<<<0x1", ["<<"]) == [1]
   expect returns("a b 0x1 a 0x2", each(["a b", "a"], ["a", "a b"])) == [1, 2]
-}
-
-test "a color code counts as a space, except in a marker" {
-  expect returns("e\u{1b}[1mlr=\u{1b}[0m0x1\u{1b}[31m0x2", ["lr="]) == [1, 2]
-  expect returns("lr\u{1b}[0m=0x1", ["lr=", "lr ="]).is_empty()
-  expect returns("\u{1b}[1m0x1", ["m", "1m", "[1m", "\u{1b}[1"]).is_empty()
-  expect returns("\u{1b}[1m0x1 at \u{1b}[31m0x2", ["\u{1b}[31m"]) == [2]
 }
 
 table Piece | text: Str     | is_word: Bool {
@@ -148,13 +125,4 @@ test "the return addresses are those that a plain search finds" (
 
   expect return_starts(text_of(pieces), markers.map(marker => text_of(marker).into_bytes()))
     == expected
-}
-
-test "what only resembles a short color code isn't one" {
-  char = Char(u8(each(0..128)))
-  expect (returns("lr=\u{1b}{char}B0x1", ["lr="]) == [1]) == (char is '(' | ')' | '[')
-  expect (returns("lr=\u{1b}{each("(", ")")}{char}0x1", ["lr="]) == [1])
-    == (char is '0'..='9' | 'A'..='Z' | 'a'..='z')
-  expect (returns("lr={char}(B0x1", ["lr="]) == [1]) == (char == '\u{1b}')
-  expect (returns("lr={char}0x1", ["lr="]) == [1]) == (char is '\u{e}' | '\u{f}' | ' ' | '\t' | ',')
 }

@@ -1,9 +1,9 @@
-// These tests run the filter on lines with color codes in them.
+// Tests of color codes: where they end, and how they affect addresses and the damage test.
 import server/scenarios { CommandResult }
 import ./addresses { Address }
 import ./damage
 import ./joins { joined_note }
-import ./runners { filter_of, run_filter, run_main }
+import ./runners { filter_of, returns, run_filter, run_main }
 import ./samples { demo_tables, load_hv }
 
 // What the lines become after hv's load, with `--start-in host --return-after lr=`.
@@ -90,6 +90,26 @@ test "what looks like a code may be the rest of a stamp, or take an address's fi
     == CommandResult { stdout: printed }
 }
 
+expect addresses.find("\u{1b}[1;31m0x10\u{1b}[0m", 0)?.value == 0x10
+expect addresses.find("\u{1b}[38:5:196m0x10", 0)?.value == 0x10
+
+test "a color code counts as a space, except in a marker" {
+  expect returns("e\u{1b}[1mlr=\u{1b}[0m0x1\u{1b}[31m0x2", ["lr="]) == [1, 2]
+  expect returns("lr\u{1b}[0m=0x1", ["lr=", "lr ="]).is_empty()
+  expect returns("\u{1b}[1m0x1", ["m", "1m", "[1m", "\u{1b}[1"]).is_empty()
+  expect returns("\u{1b}[1m0x1 at \u{1b}[31m0x2", ["\u{1b}[31m"]) == [2]
+}
+
+test "what only resembles a short color code isn't one" {
+  char = Char(u8(each(0..128)))
+  expect (returns("lr=\u{1b}{char}B0x1", ["lr="]) == [1]) == (char is '(' | ')' | '[')
+  expect (returns("lr=\u{1b}{each("(", ")")}{char}0x1", ["lr="]) == [1])
+    == (char is '0'..='9' | 'A'..='Z' | 'a'..='z')
+  expect (returns("lr={char}(B0x1", ["lr="]) == [1]) == (char == '\u{1b}')
+  expect (returns("lr={char}0x1", ["lr="]) == [1]) == (char is '\u{e}' | '\u{f}' | ' ' | '\t' | ',')
+}
+
+// The first three ranges are ECMA-48's.
 type Parameter = u8 where '0' <= it <= '?'
 type Intermediate = u8 where ' ' <= it <= '/'
 type Final = u8 where '@' <= it <= '~'

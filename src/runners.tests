@@ -1,5 +1,6 @@
 // The ways that several modules' tests run the program.
 import server/scenarios { CommandResult, run_command }
+import ./addresses
 import ./filter { Filter }
 import ./main
 import ./samples { catalog_of, small_boot, small_tables }
@@ -42,4 +43,10 @@ pub fn run_filter(take filter: Filter, lines: [u8], boot: Str = "") -> List<u8> 
 
 pub fn after_small_boot(lines: Str) -> Text? {
   run_filter(filter_of(small_tables), lines, boot: small_boot).into_text()
+}
+
+// Returns the values of the text's return addresses.
+pub fn returns(text: Str, markers: [Str]) -> List<u64> {
+  starts = addresses.return_starts(text, markers.map(marker => copy marker.bytes))
+  starts.keys().filter_map(start => addresses.find(text, start)?.value)
 }
