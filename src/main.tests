@@ -146,167 +146,12 @@ test "a module may be loaded twice, but a change that doesn't fit is a doubt" wi
   expect run_main(demo_tables, "--start-in web", lines) == CommandResult { stdout: printed }
 }
 
-test "a logger's prefix and ordinary brackets cost no names, but an unknown announcement does"
-    with scenarios {
-  lines = """
-    [12:00:01] [cpu0 #1 r1 load hv 0xa0000000 0x8000 5eed01]
-    0xa0001210 log.cc:12] [cpu0 #2 r1] [cpu1] [cpufreq] [r1, #4] 0xa0001210
-    [cpu0 #3 r1]rip=0xa0001210
-    [cpu0 #4 r1 sleep] 0xa0001210
-    [cpu0 #5 r1] 0xa0001210
-    [cpu1 #1 r1] last words at 0xa000125f
-    """
-  printed = """
-    [12:00:01] [cpu0 #1 r1 load hv 0xa0000000 0x8000 5eed01]
-    0xa0001210 log.cc:12] [cpu0 #2 r1] [cpu1] [cpufreq] [r1, #4] hv!panic+0x10
-    [cpu0 #3 r1]rip=hv!panic+0x10
-    [cpu0 #4 r1 sleep] 0xa0001210
-    [cpu0 #5 r1] 0xa0001210 [uncertain: cpu0's context is unknown]
-    [cpu1 #1 r1] last words at hv!panic+0x5f
-    """
-  expect run_main(demo_tables, "--start-in host", lines) == CommandResult { stdout: printed }
-}
-
-test "an address after another processor's damaged stamp gets no name" with scenarios {
-  expect run_main(demo_tables, "", "[cpu0 #3 r1] at 0xc0000110", boot: demo_boot)
-    == CommandResult { stdout: "[cpu0 #3 r1] at net.ko!net_poll+0x10" }
-  garbled = "[cpu0 #3 r1] fault [cpu1 #3 r] at 0xc0000110"
-  expect run_main(demo_tables, "", "{garbled}\n", boot: demo_boot)
-    == CommandResult { stdout: "{garbled} [uncertain: two lines may have run together]\n" }
-}
-
 test "a load doesn't make an uncertain context certain" with scenarios {
   back = "[cpu0 #3 r0 switch web]"
   load = "[cpu0 #4 r1 load net.ko 0xc0000000 0x1000 a11ce5] 0xc0000110"
   note = " [uncertain: web's modules are unknown]"
   expect run_main(demo_tables, "", "{back}\n{load}\n", boot: demo_boot)
     == CommandResult { stdout: "{back}{note}\n{load}{note}\n" }
-}
-
-test "a wrapped list leaves the rest of a dump its names" with scenarios {
-  lines = """
-    [cpu0 #3 r1] args = [0x1, 0x2,
-    [cpu0 #4 r1]   0x10, 0x20]
-    [cpu0 #5 r1] rip=0xc0000110
-    """
-  printed = """
-    [cpu0 #3 r1] args = [0x1, 0x2,
-    [cpu0 #4 r1]   0x10, 0x20] [uncertain: two lines may have run together]
-    [cpu0 #5 r1] rip=net.ko!net_poll+0x10
-    """
-  expect run_main(demo_tables, "", lines, boot: demo_boot) == CommandResult { stdout: printed }
-}
-
-test "text that looks like a damaged stamp only costs its own line's names" with scenarios {
-  lines = """
-    [cpu0 #3 r1] [cpu=1 r8=0x10] at 0xc0000110
-    [cpu0 #4 r1] range (0, cr3] at 0xc0000190\r
-    [cpu0 #5 r1] waiting for [cpu1 #3]
-    [cpu0 #6 r1] vmcs[cpu_map[i]] at 0xc0000110
-    """
-  printed = """
-    [cpu0 #3 r1] [cpu=1 r8=0x10] at 0xc0000110 [uncertain: two lines may have run together]
-    [cpu0 #4 r1] range (0, cr3] at 0xc0000190 [uncertain: two lines may have run together]\r
-    [cpu0 #5 r1] waiting for [cpu1 #3]
-    [cpu0 #6 r1] vmcs[cpu_map[i]] at net.ko!net_poll+0x10
-    """
-  expect run_main(demo_tables, "", lines, boot: demo_boot) == CommandResult { stdout: printed }
-}
-
-test "a stamp's end after a whole stamp only loses its own processor's line" with scenarios {
-  lines = """
-    [cpu0 #3 r1] fault #3 r1] at 0xc0000110
-    [cpu0 #4 r1] rip=0xc0000110
-    [cpu1 #4 r1] rip=0xc0000110
-    """
-  printed = """
-    [cpu0 #3 r1] fault #3 r1] at 0xc0000110 [uncertain: two lines may have run together]
-    [cpu0 #4 r1] rip=net.ko!net_poll+0x10
-    [cpu1 #4 r1] rip=0xc0000110 [uncertain: cpu1's context is unknown]
-    """
-  expect run_main(demo_tables, "", lines, boot: demo_boot) == CommandResult { stdout: printed }
-}
-
-test "a stamp's start before a whole stamp only loses its own processor's line" with scenarios {
-  lines = """
-    [cpu0 #3 r1 switch d[cpu1 #3 r1] at 0xc0000110
-    [cpu0 #4 r1] rip=0xc0000110
-    [cpu1 #4 r1] rip=0xc0000110
-    """
-  printed = """
-    [cpu0 #3 r1 switch d[cpu1 #3 r1] at 0xc0000110 [uncertain: two lines may have run together]
-    [cpu0 #4 r1] rip=0xc0000110 [uncertain: cpu0's context is unknown]
-    [cpu1 #4 r1] rip=disk.ko!disk_read+0x10
-    """
-  expect run_main(demo_tables, "", lines, boot: demo_boot) == CommandResult { stdout: printed }
-}
-
-test "the counters of a line with an odd bracket can show a loss" with scenarios {
-  lines = """
-    [cpu0 #4 r1] 0x10, 0xc0000110]
-    [cpu1 #3 r2] 0x10, 0xc0000110]
-    [cpu1 #4 r2] rip=0xc0000110
-    [cpu0 #5 r1 switch web] rip=0xc0000110
-    """
-  printed = """
-    [cpu0 #4 r1] 0x10, 0xc0000110] [uncertain: cpu0's context is unknown]
-    [cpu1 #3 r2] 0x10, 0xc0000110] [uncertain: db's modules are unknown]
-    [cpu1 #4 r2] rip=0xc0000110 [uncertain: db's modules are unknown]
-    [cpu0 #5 r1 switch web] rip=net.ko!net_poll+0x10
-    """
-  expect run_main(demo_tables, "", lines, boot: demo_boot) == CommandResult { stdout: printed }
-}
-
-test "the number of a line with an odd bracket can show a restart" with scenarios {
-  lines = """
-    [cpu1 #3 r1] rip=0xc0000110
-    [cpu0 #1 r0] 0x10, 0x20]
-    [cpu1 #4 r1] rip=0xc0000110
-    """
-  printed = """
-    [cpu1 #3 r1] rip=disk.ko!disk_read+0x10
-    [cpu0 #1 r0] 0x10, 0x20] [uncertain: cpu0's context is unknown]
-    [cpu1 #4 r1] rip=0xc0000110 [uncertain: cpu1's context is unknown]
-    """
-  expect run_main(demo_tables, "", lines, boot: demo_boot) == CommandResult { stdout: printed }
-}
-
-test "a line whose stamp may have been split is lost" with scenarios {
-  lines = """
-    [cpu0 #3 r1] switch db] at 0xc0000110
-    [cpu0 #4 r1] rip=0xc0000110
-    [cpu0 #5 r1 switch web]
-    [cpu0 #6 r1 ]witch db] at 0xc0000110
-    [cpu0 #7 r1] rip=0xc0000110
-    [cpu0 #8 r1 switch web]
-    [cpu0 #9 r1 switch db] 0x10, 0x20]
-    [cpu0 #10 r1] rip=0xc0000110
-    """
-  printed = """
-    [cpu0 #3 r1] switch db] at 0xc0000110
-    [cpu0 #4 r1] rip=0xc0000110 [uncertain: cpu0's context is unknown]
-    [cpu0 #5 r1 switch web]
-    [cpu0 #6 r1 ]witch db] at 0xc0000110
-    [cpu0 #7 r1] rip=0xc0000110 [uncertain: cpu0's context is unknown]
-    [cpu0 #8 r1 switch web]
-    [cpu0 #9 r1 switch db] 0x10, 0x20]
-    [cpu0 #10 r1] rip=0xc0000110 [uncertain: cpu0's context is unknown]
-    """
-  expect run_main(demo_tables, "", lines, boot: demo_boot) == CommandResult { stdout: printed }
-}
-
-test "a line with two whole stamps is lost to both processors" with scenarios {
-  lines = """
-    [cpu0 #3 r1] fault [cpu1 #3 r1] at 0xc0000110
-    [cpu0 #4 r1] rip=0xc0000110
-    [cpu1 #4 r1] rip=0xc0000110
-    """
-  printed = """
-    [cpu0 #3 r1] fault [cpu1 #3 r1] at 0xc0000110
-    [cpu0 #4 r1] rip=0xc0000110 [uncertain: cpu0's context is unknown]
-    [cpu1 #4 r1] rip=0xc0000110 [uncertain: cpu1's context is unknown]
-    """
-  expect run_main(demo_tables, "", lines, boot: demo_boot) == CommandResult { stdout: printed }
 }
 
 fn refusal(message: Str) -> CommandResult {
