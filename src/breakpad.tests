@@ -1,12 +1,7 @@
 import ./catalog { Conflict }
 import ./runners { filter_of, run_filter }
 import ./samples { catalog_of }
-
-const header = "MODULE Linux x86_64 AB12 net.ko\n"
-
-fn name_at(records: Str, offset: u64) -> Text? {
-  parse(header + records).symbols.functions.find(offset)?.value.name
-}
+import ./table_helpers { Range, header, name_at, origins, owner, refusal }
 
 test "the header gives the module, and each id of its build" {
   symbols = parse("MODULE Linux x86_64 AB120 my net.ko\r\nINFO CODE_ID 12Ab net.ko\r\n").symbols
@@ -35,37 +30,6 @@ test "records that give no function's extent name nothing" {
 
     """
   expect name_at(records, each(0x10, 0x11)) is none
-}
-
-test "a function that overlaps an earlier one is left out and counted" {
-  records = "FUNC 18 10 0 straddler\nFUNC 10 10 0 first\nFUNC 10 10 0 alias\n"
-  expect name_at(records, each(0x10, 0x1f)) == "first"
-  expect name_at(records, 0x20) is none
-  expect parse(header + records).overlap_count == 2
-}
-
-const origins = "INLINE_ORIGIN 0 outer\nINLINE_ORIGIN 1 inner(int, int)\nINLINE_ORIGIN 7 other\n"
-
-fn inlined_at(records: Str, offset: u64) -> List<Text> {
-  symbols = parse(header + origins + records).symbols
-  function = symbols.functions.find(offset) else panic("the offset is in a function")
-  function.value.inlined_at(offset).map(call => call.callee.value)
-}
-
-test "inlined calls nest by depth, whether they're listed as a tree or by depth" {
-  outer = "INLINE 0 5 0 0 10 8 30 4\n"
-  inner = "INLINE 1 6 0 1 12 2\n"
-  other = "INLINE 0 7 0 7 20 4\n"
-  records = "FUNC 0 40 0 f\n" + each(outer + inner + other, outer + other + inner)
-  expect inlined_at(records, each(0xf, 0x18, 0x34)).is_empty()
-  expect inlined_at(records, each(0x10, 0x14, 0x33)) == ["outer"]
-  expect inlined_at(records, each(0x12, 0x13)) == ["outer", "inner(int, int)"]
-  expect inlined_at(records, 0x20) == ["other"]
-}
-
-test "a function that's left out takes its inlined calls with it" {
-  records = "FUNC 0 40 0 f\nFUNC 10 {each("0", "8")} 0 dropped\nINLINE 0 5 0 0 10 8\n"
-  expect inlined_at(records, 0x10).is_empty()
 }
 
 test "an inlined call needs a function" {
@@ -115,100 +79,6 @@ expect problem_in("INLINE 0 5 0 2 0 2") == :unknown_origin
 expect problem_in("INLINE 9999999999 5 0 0 0 2") == :no_caller
 expect problem_in("FUN 10 8 0 name") == :unknown_record
 expect problem_in([0xff]) == :not_utf8
-
-type Small = u8 where it < 12
-data Range { start: Small, size: Small }
-
-fn Range.has(self, offset: u64) -> Bool { @start <= offset < u64(@start) + @size }
-
-// Returns the position of the range that owns the offset. It walks up from 0, and whenever no range
-// is under way, the first one that's listed as starting there takes over.
-fn owner(ranges: [Range], offset: u64) -> Int? {
-  var current: Int? = none
-  for at in 0..=offset {
-    if current is some(index) and ranges[index].has(at) { continue }
-    current = ranges.find_where(range => range.start == at and range.size > 0)
-  }
-
-  current
-}
-
-test "each offset belongs to the function or call that a plain walk finds" (ranges: List<Range>) {
-  var functions = "", calls = "FUNC 0 40 0 caller\n"
-  for index, range in ranges {
-    extent = "{range.start.hex(1)} {range.size.hex(1)}"
-    functions.add("FUNC {extent} 0 f{index}\n")
-    calls.add("INLINE_ORIGIN {index + 10} f{index}\nINLINE 0 5 0 {index + 10} {extent}\n")
-  }
-
-  for offset in u64(0)..24 {
-    expected = owner(ranges, offset).map(index => "f{index}")
-    expect name_at(functions, offset) == expected
-    expect inlined_at(calls, offset).first() == expected
-  }
-}
-
-test "an inlined call that overlaps another keeps its other ranges" {
-  records = "FUNC 0 40 0 f\nINLINE 0 5 0 0 10 8\nINLINE 0 7 0 7 14 8 30 4\n"
-  expect inlined_at(records, 0x14) == ["outer"]
-  expect inlined_at(records, 0x18).is_empty()
-  expect inlined_at(records, 0x30) == ["other"]
-}
-
-test "an inlined call that's left out takes its own calls with it" {
-  records = "FUNC 0 40 0 f\nINLINE 0 5 0 7 8 10\nINLINE 0 6 0 0 10 10\nINLINE 1 7 0 1 10 2\n"
-  expect inlined_at(records, 0x10) == ["other"]
-  expect parse(header + origins + records).overlap_count == 2
-}
-
-test "an inlined call that's listed twice keeps its own calls" {
-  records = "FUNC 0 40 0 f\nINLINE 0 5 0 0 10 8 10 {each("8", "4")}\nINLINE 1 7 0 1 10 2\n"
-  expect inlined_at(records, 0x10) == ["outer", "inner(int, int)"]
-}
-
-data DrawnCall { caller: Int?, depth: Int, span: Span }
-
-// Each call goes in the function or in an earlier call, and lies within its caller.
-fn call_tree(choices: [(Small, Range)]) -> List<DrawnCall> {
-  var calls = List<DrawnCall>()
-  for (choice, range) in choices {
-    index = Int(choice) % (calls.size + 1)
-    caller = calls.get(index)
-    room = caller?.span else Span { first: 0, last: 23 }
-    first = room.first + u64(range.start) % (room.last - room.first + 1)
-    calls.push(DrawnCall {
-      caller: caller.map(_ => index),
-      depth: (caller?.depth else -1) + 1,
-      span: Span { first, last: min(first + range.size, room.last) },
-    })
-  }
-
-  calls
-}
-
-// Neither it nor any of its callers overlaps another call of the same depth.
-fn is_undisputed(calls: [DrawnCall], index: Int) -> Bool {
-  call = calls[index]
-  calls.count(other => other.depth == call.depth and other.span.overlaps(call.span)) == 1
-    and if call.caller is some(caller) { is_undisputed(calls, caller) } else { true }
-}
-
-test "an inlined call is only ever listed under its own caller" (choices: List<(Small, Range)>) {
-  calls = call_tree(choices)
-  var records = "FUNC 0 40 0 f\n"
-  for index, call in calls {
-    id = index + 10
-    records.add("INLINE_ORIGIN {id} {index}\nINLINE {call.depth} 5 0 {id} {call.span.extent()}\n")
-  }
-
-  for offset in u64(0)..24 {
-    listed = inlined_at(records, offset).filter_map(name => name.to_int())
-    for depth, index in listed { expect calls[index].caller == listed.get(depth - 1) }
-    for index, call in calls {
-      if call.span.has(offset) and is_undisputed(calls, index) { expect listed.has(index) }
-    }
-  }
-}
 
 test "a source path that isn't UTF-8 doesn't spoil its table" {
   contents = concat([header, "FILE 0 /home/", [u8(0xe3), 0xef], "/net.c\nFUNC 0 8 0 f\n"])
@@ -262,96 +132,6 @@ test "a line record before any FUNC only matters if places are read" {
   expect parse(contents) == parse(header + "FUNC 0 8 0 f\n")
 }
 
-fn line_at(records: Str, offset: u64) -> Int? {
-  symbols = parse(header + "FILE 0 a.c\n" + records, reads_places: true).symbols
-  (try symbols.functions.find(offset)).value.places.find(offset)?.value.line
-}
-
-test "a line record belongs to the last FUNC before it, even if that's left out" {
-  records = "FUNC 0 40 0 f\nFUNC {each("10 0", "10 8", "40 8")} 0 other\n10 8 5 0\n"
-  expect line_at(records, 0x10) is none
-  expect line_at("FUNC 0 40 0 f\nPUBLIC 10 0 label\n10 8 5 0\n", 0x10) == 5
-}
-
-test "each offset has the line record that a plain walk finds" (ranges: List<Range>) {
-  // The first record's LINE is 0, so it gives no place, but still keeps others out.
-  var records = "FUNC 0 40 0 f\n", kept = Set<Int>()
-  for index, range in ranges {
-    records.add("{range.start.hex(1)} {range.size.hex(1)} {index} 0\n")
-  }
-
-  for offset in u64(0)..24 {
-    expected = owner(ranges, offset)
-    expect line_at(records, offset) == if expected == 0 { none } else { expected }
-    if expected is some(index) { kept.add(index) }
-  }
-
-  expect parse(header + records, reads_places: true).overlap_count
-    == ranges.count(range => range.size > 0) - kept.size
-  expect parse(header + records).overlap_count == 0
-}
-
-fn Span.extent(self) -> Text { "{@first.hex(1)} {(@last - @first + 1).hex(1)}" }
-
-test "a place is only ever beside the function that it's in" (choices: List<(Small, Range)>) {
-  // Each function has a file of its own, with the same name.
-  calls = call_tree(choices)
-  var records = "FILE 0 f\nFUNC 0 40 0 f\n"
-  for index, call in calls {
-    (id, caller_file) = (index + 10, call.caller.map(caller => caller + 10) else 0)
-    records.add("FILE {id} {index}\nINLINE_ORIGIN {id} {index}\n")
-    records.add("INLINE {call.depth} 5 {caller_file} {id} {call.span.extent()}\n")
-  }
-
-  // A call comes after its caller, so the last one that covers an offset is an innermost one.
-  for offset in u64(0)..24 {
-    file = calls.find_last_where(call => call.span.has(offset)).map(index => index + 10) else 0
-    records.add("{offset.hex(1)} 1 5 {file}\n")
-  }
-
-  function = parse(header + records, reads_places: true).symbols.functions.entries[0].value
-  for offset in u64(0)..24 {
-    var name = "f"
-    for call in function.inlined_at(offset) {
-      expect call.site?.path.value.utf8() == name
-      name = call.callee.value
-    }
-
-    if function.places.find(offset) is some(entry) { expect entry.value.path.value.utf8() == name }
-  }
-}
-
-test "the innermost place is known just where each call is printed, or repeats part of one that is" (
-  choices: List<(Small, Range)>,
-) {
-  // These calls needn't be inside their callers, and several may have one name.
-  var records = "FUNC 0 40 0 f\nFILE 0 a.c\n0 40 5 0\n", depths = 0
-  var calls = List<(Int, Text, Span)>()
-  for index, (choice, range) in choices {
-    span = Span.sized(range.start, range.size) else continue
-    depth = Int(choice) / 2 % (depths + 1)
-    depths = max(depths, depth + 1)
-    records.add("INLINE {depth} {index} 0 {choice % 2} {span.extent()}\n")
-    calls.push((depth, if choice % 2 == 0 { "outer" } else { "inner(int, int)" }, span))
-  }
-
-  function =
-    parse(header + origins + records, reads_places: true).symbols.functions.entries[0].value
-  for offset in u64(0)..24 {
-    printed = function.inlined_at(offset).map(call => call.callee.value)
-    expect printed == inlined_at(records, offset)  // Reading places changes no name.
-
-    is_known = calls.all(
-      ((depth, name, span)) => not span.has(offset)
-        or (printed.get(depth) == name
-          and function.inline_levels[depth].find(offset) is some(kept)
-          and kept.span.has(span.first)
-          and kept.span.has(span.last))
-    )
-    expect (function.places.find(offset) is not none) == is_known
-  }
-}
-
 test "a table's first mistake is reported, though its FILE records are read ahead" {
   expect parse(header + "FUNC 0\nFILE 0\n", reads_places: true) fails BadTable {
     line_number: 2,
@@ -370,11 +150,6 @@ test "a line record needs a START that fits and has to be UTF-8, even if places 
   expect problem_in(each("10000000000000000 1 5 0", " 0 8 5 0", "0x0 8 5 0", "0\t8 5 0"))
     == :unknown_record
   expect problem_in(concat(["0 8 5 ", [u8(0xff)]])) == :not_utf8
-}
-
-fn refusal(contents: [u8], reads_places: Bool) -> BadTable? {
-  _ = parse(contents, reads_places) catch bad { return bad }
-  none
 }
 
 fn expect_cut_short(contents: [u8], reads_places: Bool) {

@@ -61,41 +61,6 @@ test "a console with no stamps passes through with a warning" with scenarios {
   })
 }
 
-test "only the functions that are kept give names, and only for their table's build"
-    with scenarios {
-  contents = """
-    MODULE Linux x86_64 A11CE5 net.ko
-    INFO CODE_ID BEEF01
-    FUNC 140 80 0 straddler
-    FUNC 100 80 0 net_poll
-    FUNC 100 80 0 alias
-    PUBLIC 200 0 net_stub
-
-    """
-  lines = """
-    [cpu0 #1 r0 switch web]
-    [cpu0 #2 r1 load net.ko 0xc0000000 0x1000 beef01]
-    [cpu0 #3 r1] 0XC0000150 00000000c000017f c0000110
-    [cpu0 #4 r1] 0xc0000180 0xc0000200 0xc0001000
-    [cpu0 #5 r2 load net.ko 0xd0000000 0x1000 a11ce]
-    [cpu0 #6 r2] 0xd0000110
-
-    """
-  printed = """
-    [cpu0 #1 r0 switch web]
-    [cpu0 #2 r1 load net.ko 0xc0000000 0x1000 beef01]
-    [cpu0 #3 r1] net.ko!net_poll+0x50 net.ko!net_poll+0x7f c0000110
-    [cpu0 #4 r1] 0xc0000180 (net.ko+0x180: not in a function) 0xc0000200 (net.ko+0x200: not in a function) 0xc0001000
-    [cpu0 #5 r2 load net.ko 0xd0000000 0x1000 a11ce]
-    [cpu0 #6 r2] 0xd0000110 (net.ko+0x110: symbols are for another build)
-
-    """
-  expect run_main([contents], "", lines) == CommandResult {
-    stdout: printed,
-    stderr: "crashnames: syms/0.sym: left out 2 overlapping ranges\n",
-  }
-}
-
 test "a lost change costs only its own context's names, until a reset" with scenarios {
   lines = """
     [cpu2 #1 r1 switch web]
