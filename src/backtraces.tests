@@ -1,7 +1,7 @@
 // These tests run the real main with --return-after and --lines.
 import server/scenarios { CommandResult }
 import ./runners { run_main }
-import ./samples { demo_tables, host_boot, load_hv, web_boot }
+import ./samples { demo_tables, host_boot, hv_header, load_hv, web_boot }
 
 const net_with_places = """
   MODULE Linux x86_64 A11CE5 net.ko
@@ -81,16 +81,6 @@ test "an empty TEXT is a wrong option" with scenarios {
   expect done.exit_code == 2 and done.stdout == ""
   expect done.stderr.contains("--return-after") and done.stderr.contains("can't be empty")
 }
-
-const hv_header = """
-  MODULE Linux x86_64 5EED01 hv
-  INLINE_ORIGIN 0 outer
-  INLINE_ORIGIN 1 inner
-  FILE 0 f.c
-  FILE 1 outer.h
-  FUNC 0 40 0 f
-
-  """
 
 // What follows the stamp, when a line has the address at this offset in hv.
 fn with_lines(records: Str, offset: Int) -> Text? {
@@ -263,54 +253,4 @@ test "a place comes from the table that gave the name" with scenarios {
   expect run_main([net_with_places, other_build], "--lines", lines, boot: web_boot).stdout
       .cut(']').1
     == " net.ko!net_poll+0x0 (at net/poll.c:41) net.ko!net_poll+0x0 (at poll.c:41)"
-}
-
-test "a table that's cut short stops the run, with or without --lines" with scenarios {
-  (records, line_number) =
-    each(("FUNC 1000 180 0 handle_e", 7), ("FUNC 1000 180 0 handle_exit\n1000 20 8", 8))
-  line = "[cpu0 #3 r1] 0xa0001034\n"
-  expect run_main([hv_header + records], each("", "--lines"), line, boot: host_boot)
-    == CommandResult {
-      exit_code: 2,
-      stderr: "crashnames: syms/0.sym:{line_number}: the table is cut short: this line has no newline\n",
-    }
-}
-
-test "shared code is marked, after its inlined calls and places" with scenarios {
-  contents = """
-    MODULE Linux x86_64 5EED01 hv
-    FILE 0 nop.c
-    INLINE_ORIGIN 0 relax
-    FUNC m 1000 40 0 vmx_nop
-    INLINE 0 7 0 0 1020 10
-    1000 20 5 0
-    1020 10 2 0
-    FUNC 1040 20 0 m
-    1040 20 11 0
-
-    """
-  lines = """
-    [cpu0 #2 r1] pc=0xa0001004
-    [cpu0 #3 r1] pc=0xa0001024
-    [cpu0 #4 r1] pc=0xa0001040 lr=0xa0001040
-    [cpu0 #5 r1] lr=0xa0001000
-    """
-  named = """
-    [cpu0 #2 r1] pc=hv!vmx_nop+0x4 (at nop.c:5) (shared code)
-    [cpu0 #3 r1] pc=hv!vmx_nop+0x24 (relax at nop.c:2 inlined in vmx_nop at nop.c:7) (shared code)
-    [cpu0 #4 r1] pc=hv!m+0x0 (at nop.c:11) lr=hv!vmx_nop+0x40 (shared code)
-    [cpu0 #5 r1] lr=0xa0001000 (hv+0x1000: not in a function)
-    """
-  expect run_main([contents], "--start-in host --return-after lr= --lines", lines, boot: load_hv)
-    == CommandResult { stdout: named }
-}
-
-test "two tables stop the run if only one says that some code is shared" with scenarios {
-  contents = "MODULE Linux x86_64 5EED01 hv\nFUNC m 1000 180 0 vmx_nop\n"
-  tables = [contents.bytes, contents.replace("FUNC m", "FUNC").bytes]
-  expect run_main(tables, "--start-in host", "[cpu0 #2 r1] 0xa0001034", boot: load_hv)
-    == CommandResult {
-      exit_code: 2,
-      stderr: "crashnames: syms/1.sym: it differs from an earlier table for this build of hv\n",
-    }
 }

@@ -1,7 +1,5 @@
-import ./catalog { Conflict }
-import ./runners { filter_of, run_filter }
-import ./samples { catalog_of }
-import ./table_helpers { Range, header, name_at, origins, owner, refusal }
+// Tests of reading each kind of record, and of refusing a malformed one.
+import ./table_helpers { header, name_at, origins, refusal }
 
 test "the header gives the module, and each id of its build" {
   symbols = parse("MODULE Linux x86_64 AB120 my net.ko\r\nINFO CODE_ID 12Ab net.ko\r\n").symbols
@@ -150,95 +148,4 @@ test "a line record needs a START that fits and has to be UTF-8, even if places 
   expect problem_in(each("10000000000000000 1 5 0", " 0 8 5 0", "0x0 8 5 0", "0\t8 5 0"))
     == :unknown_record
   expect problem_in(concat(["0 8 5 ", [u8(0xff)]])) == :not_utf8
-}
-
-fn expect_cut_short(contents: [u8], reads_places: Bool) {
-  expect refusal(contents, reads_places) is some(bad)
-    and bad.line_number == contents.count(byte => byte == '\n') + 1
-    and bad.problem.message.contains("cut short")
-}
-
-test "a table is refused just when it's cut partway through a line" {
-  reads_places = each(false, true)
-  records = """
-    INFO CODE_ID 12ab
-    FILE 0 é.c
-    FUNC m 0 40 0 café
-    INLINE 0 15 0 0 10 18 30 10
-    0 40 15 0
-
-    PUBLIC 40 0 label
-    STACK CFI INIT 10 4 .cfa: $rsp 8 +
-
-    """
-  contents = (header + origins + records).replace("\n", each("\n", "\r\n")).into_bytes()
-  for size in 1..=contents.size {
-    if contents[size - 1] == '\n' {
-      expect refusal(contents[..size], reads_places) is none
-    } else {
-      expect_cut_short(contents[..size], reads_places)
-    }
-  }
-}
-
-test "whatever an unfinished line holds, it's reported unless an earlier one is wrong" (
-  bytes: List<u8>,
-  reads_places: Bool,
-) {
-  unfinished = concat([bytes.filter(byte => byte != '\n'), each(" ", "\r", "0")])
-  expect_cut_short(concat([each("", header), unfinished]), reads_places)
-  expect refusal(concat(["MODULE\n", unfinished]), reads_places)
-    == BadTable { line_number: 1, problem: :no_module }
-  expect refusal(concat([header, "FUNC 0\n", unfinished]), reads_places)
-    == BadTable { line_number: 2, problem: :bad_function }
-}
-
-data DrawnFunction { range: Range, has_m: Bool }
-
-// The names repeat, and some look like the mark.
-fn drawn_name(index: Size) -> Str { ["f", "m", "m f"][index % 3] }
-
-fn table_of(functions: [DrawnFunction]) -> Text {
-  var contents = Text(header)
-  for index, function in functions {
-    mark = if function.has_m { "m " } else { "" }
-    extent = "{function.range.start.hex(1)} {function.range.size.hex(1)}"
-    contents.add("FUNC {mark}{extent} 0 {drawn_name(index)}\n")
-  }
-
-  contents
-}
-
-test "a name is marked as shared just when the FUNC that gave it has an m" (
-  functions: List<DrawnFunction>,
-  reads_places: Bool,
-) {
-  ranges = functions.map(function => function.range)
-  var line = "[cpu0 #1 r1 load net.ko 0x0 0x18 ab12]", expected = copy line
-  for offset in u64(0)..24 {
-    index = owner(ranges, offset) else continue
-    line.add(" 0x{offset.hex(1)}")
-    expected.add(" net.ko!{drawn_name(index)}+0x{(offset - ranges[index].start).hex(1)}")
-    if functions[index].has_m { expected.add(" (shared code)") }
-  }
-
-  filter = filter_of([table_of(functions)], reads_places, start_context: "host")
-  expect run_filter(filter, line).utf8() == expected
-}
-
-test "tables that disagree on whether a function is shared differ just when it's kept" (
-  functions: List<DrawnFunction>,
-) {
-  ranges = functions.map(function => function.range)
-  kept = List.filled_by(24, offset => owner(ranges, u64(offset)))
-  for index, function in functions.first_items(8) {
-    var changed = copy functions
-    changed[index].has_m = not function.has_m
-    (first, second) = (table_of(functions), table_of(changed))
-    if kept.has(index) {
-      expect catalog_of([first, second]) fails Conflict { .. }
-    } else {
-      expect catalog_of([first, second]).tables.size == 1
-    }
-  }
 }

@@ -31,6 +31,17 @@ const demo_disk_table: [u8] = embed "../demo/symbols/disk.sym"
 const demo_hv_table: [u8] = embed "../demo/symbols/hv.sym"
 pub const demo_tables: List<[u8]> = [demo_net_table, demo_disk_table, demo_hv_table]
 
+// The start of a table for hv, with one function.
+pub const hv_header = """
+  MODULE Linux x86_64 5EED01 hv
+  INLINE_ORIGIN 0 outer
+  INLINE_ORIGIN 1 inner
+  FILE 0 f.c
+  FILE 1 outer.h
+  FUNC 0 40 0 f
+
+  """
+
 // The start of demo/console.log. Guests web and db have different functions at 0xc0000110.
 pub const web_boot = "[cpu0 #1 r0 switch web]\n[cpu0 #2 r1 load net.ko 0xc0000000 0x1000 a11ce5]\n"
 
