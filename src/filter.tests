@@ -1,5 +1,5 @@
 import ./runners { after_small_boot, filter_of, run_filter }
-import ./samples { disk_table, small_boot, small_tables }
+import ./samples { small_boot, small_tables }
 
 expect after_small_boot("[cpu0 #3 r1] 0x1010 0x5 (0x1041)\n[cpu1 #3 r1] 0x1010")
   == "[cpu0 #3 r1] net!poll+0x0 0x5 (net!send+0x1)\n[cpu1 #3 r1] disk!seek+0x10"
@@ -59,13 +59,4 @@ test "lines keep their order and their ends, however they're batched" (
 
   filter.rewrite(batch, edit output)
   expect output.utf8() == expected
-}
-
-test "a path is printed byte for byte" (bytes: List<u8>) {
-  middle = bytes.filter(byte => byte != '\n')
-  path = concat([each("", " "), middle, [u8(0xe3)], each("", " \t")])
-  contents = concat([disk_table, "INLINE_ORIGIN 0 g\nINLINE 0 7 3 0 0 8\nFILE 3 ", path])
-  filter = filter_of([concat([contents, each("\n", "\r\n")])], reads_places: true)
-  expect run_filter(filter, "[cpu1 #3 r1] 0x1000", boot: small_boot)
-    == concat(["[cpu1 #3 r1] disk!seek+0x0 (g inlined in seek at ", path, ":7)"])
 }

@@ -31,6 +31,20 @@ const demo_disk_table: [u8] = embed "../demo/symbols/disk.sym"
 const demo_hv_table: [u8] = embed "../demo/symbols/hv.sym"
 pub const demo_tables: List<[u8]> = [demo_net_table, demo_disk_table, demo_hv_table]
 
+// A table for web's module, with line records and a function at its very end.
+pub const net_with_places = """
+  MODULE Linux x86_64 A11CE5 net.ko
+  FILE 0 net/poll.c
+  FUNC 100 80 0 net_poll
+  100 10 41 0
+  110 70 42 0
+  FUNC 180 20 0 net_drop
+  180 20 60 0
+  FUNC fc0 40 0 net_last
+  fc0 40 90 0
+
+  """
+
 // The start of a table for hv, with one function.
 pub const hv_header = """
   MODULE Linux x86_64 5EED01 hv
